@@ -1,0 +1,55 @@
+// The command: it reads the options and prints the report.
+import cli
+import ./report
+import ./routine { Amount, Count, Routine, Volume, runs_dry }
+
+// Forecasts aquarium nitrate, and finds the smallest water change that keeps it under a ceiling.
+data Options {
+  volume: Volume,         // water in the full tank
+  nitrate: Amount,        // nitrate in the full tank today (1 mg/L is 1 ppm)
+  production: Amount,     // nitrate made each day (the daily rise in mg/L times the volume)
+  evaporation: Amount,    // water lost each day
+  replacement: Amount,    // nitrate in the replacement water
+  every: Count,           // days between changes
+  ceiling: Amount,        // the most nitrate that you'll allow
+  top_off_every: Count?,  // days between top-offs (default: only just before each change)
+}
+
+Options is cli.Cli {
+  volume as "--volume LITERS",
+  nitrate as "--nitrate MG/L",
+  production as "--production MG",
+  evaporation as "--evaporation LITERS",
+  replacement as "--replacement MG/L",
+  every as "--every DAYS",
+  ceiling as "--ceiling MG/L",
+  top_off_every as "--top-off-every DAYS"
+}
+
+fn Options.routine(self) -> Routine {
+  // Every change comes with a top-off, so they're never further apart than the changes are.
+  top_off_every = min(@top_off_every else @every, @every)
+  if runs_dry(@volume, @evaporation, top_off_every) {
+    fail cli.invalid(
+      "nitrate",
+      "the tank would run dry before it's topped off, so lower --top-off-every or check --evaporation",
+    )
+  }
+
+  Routine {
+    volume: @volume,
+    nitrate: @nitrate,
+    production: @production,
+    evaporation: @evaporation,
+    replacement: @replacement,
+    change_every: @every,
+    top_off_every,
+  }
+}
+
+fn main() -> u8 {
+  options = cli.read<Options>("nitrate") catch e { return cli.report(e) }
+  routine = options.routine() catch e { return cli.report(e) }
+  Console.print(report.summary(routine, options.ceiling))
+  0
+}
