@@ -1,0 +1,46 @@
+// The water and the nitrate in a tank, and each thing that can happen to them.
+import ./fraction { Fraction, product }
+import ./routine { Amount, Volume }
+
+// The number of a Measure's units in 1.
+pub const million = 1_000_000
+
+// A tank holds an amount of nitrate, and not a concentration, so that water can come and go
+// without touching it. The amount is in femtograms, which are nanograms per liter times
+// microliters.
+pub type Tank { pub readonly water: Volume, pub readonly nitrate: Fraction }
+
+pub fn Tank.new(water: Volume, concentration: Amount) -> Tank {
+  Tank { water, nitrate: Fraction.whole(product(concentration.units, water.units)) }
+}
+
+// Returns the concentration in a Measure's units, which are millionths of a mg/L.
+pub fn Tank.concentration(self) -> Fraction { @nitrate.over(@water.units) }
+
+pub fn Tank.produce(edit self, milligrams: Amount) {
+  @nitrate = @nitrate.plus(product(milligrams.units, million))
+}
+
+pub fn Tank.evaporate(edit self, liters: Amount) {
+  require liters < @water
+  claim @nitrate == old @nitrate and @water == old @water - liters
+
+  @water -= liters
+}
+
+// Adds pure water until the tank holds `volume`.
+pub fn Tank.top_off(edit self, volume: Volume) {
+  require volume >= @water
+  claim @nitrate == old @nitrate and @water == volume
+
+  @water = volume
+}
+
+// Takes out some water, with its share of the nitrate, and puts in as much replacement water.
+pub fn Tank.change_water(edit self, liters: Size, replacement: Amount) {
+  require liters <= @water.units / million
+
+  changed = liters * million
+  kept = @nitrate.times(@water.units - changed).over(@water.units)
+  @nitrate = kept.plus(product(replacement.units, changed))
+}
