@@ -4,6 +4,9 @@
 // nanograms, or nanograms per liter.
 pub type Measure = Decimal(6)
 
+// The number of a Measure's units in 1.
+pub const million = 1_000_000
+
 pub type Amount = Measure where it >= 0, "can't be negative"
 pub type Volume = Measure where it > 0, "has to be more than 0"
 pub type Count = Int where it >= 1, "has to be at least 1"
@@ -19,6 +22,9 @@ pub data Routine {
   change_every: Count,   // days
   top_off_every: Count,  // days
 } where top_off_every <= change_every, not runs_dry(volume, evaporation, top_off_every)
+
+// Returns the most whole liters that can be taken out of the full tank.
+pub fn Routine.largest_change(self) -> Size { @volume.units / million }
 
 // Returns true if all the water would be gone after this many days without a top-off.
 pub fn runs_dry(volume: Volume, evaporation: Amount, days: Count) -> Bool {

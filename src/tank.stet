@@ -1,9 +1,6 @@
 // The water and the nitrate in a tank, and each thing that can happen to them.
 import ./fraction { Fraction, product }
-import ./routine { Amount, Volume }
-
-// The number of a Measure's units in 1.
-pub const million = 1_000_000
+import ./routine { Amount, Volume, million }
 
 // A tank holds an amount of nitrate, and not a concentration, so that water can come and go
 // without touching it. The amount is in femtograms, which are nanograms per liter times

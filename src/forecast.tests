@@ -1,0 +1,39 @@
+import ./fraction { Fraction }
+import ./samples { Sample, float_forecast, usual }
+
+fn in_mg_per_liter(level: Fraction) -> F64 {
+  (level.numerator.divide_to_float(level.denominator) else panic("it's small")) / 1e6
+}
+
+test "top-offs are counted from the last change, and one comes before each change" {
+  var forecast = Forecast(Routine { ..usual, top_off_every: 3 }, 25)
+  var top_offs = List<Int>(), changes = List<Int>()
+  for number in 1..=14 {
+    day = forecast.next_day()
+    if day.topped_off is not none { top_offs.push(number) }
+    if day.changed is not none { changes.push(number) }
+  }
+
+  expect top_offs == [3, 6, 7, 10, 13, 14]
+  expect changes == [7, 14]
+}
+
+test "with nothing made or changed, the amount of nitrate stays the same" (sample: Sample) {
+  routine = Routine { ..sample.routine(), production: 0 }
+  var forecast = Forecast(routine, 0)
+  for _ in 0..40 {
+    nitrate = forecast.next_day().evening.nitrate
+    expected = routine.nitrate.units * routine.volume.units
+    expect nitrate.numerator == nitrate.denominator.mul_int(expected)
+  }
+}
+
+test "the forecast matches a plain one in floats" (sample: Sample, choice: u8) {
+  routine = sample.routine()
+  liters = Int(choice) % (routine.largest_change() + 1)
+  var forecast = Forecast(routine, liters)
+  for expected in float_forecast(routine, liters, 4) {
+    level = in_mg_per_liter(forecast.next_day().evening.concentration())
+    expect (level - expected).abs() <= 1e-7 * max(expected, 1.0)
+  }
+}
