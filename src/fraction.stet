@@ -14,7 +14,7 @@ pub fn Fraction.whole(take number: Integer) -> Fraction {
   Fraction { numerator: number, denominator: Integer.from_int(1) }
 }
 
-pub fn Fraction.plus(self, number: Integer) -> Fraction {
+pub fn Fraction.plus(take self, number: Integer) -> Fraction {
   Fraction { numerator: @numerator.add(number.mul(@denominator)), denominator: @denominator }
 }
 

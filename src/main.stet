@@ -1,7 +1,10 @@
 // The command: it reads the options and prints the report.
 import cli
+import ./forecast { Forecast }
 import ./report
 import ./routine { Amount, Count, Routine, Volume, runs_dry }
+
+type Liters = Int where it >= 0, "can't be negative"
 
 // Forecasts aquarium nitrate, and finds the smallest water change that keeps it under a ceiling.
 data Options {
@@ -13,6 +16,8 @@ data Options {
   every: Count,           // days between changes
   ceiling: Amount,        // the most nitrate that you'll allow
   top_off_every: Count?,  // days between top-offs (default: only just before each change)
+  change: Liters?,        // forecast with a change of this many whole liters
+  cycles: Count = 4,      // how many cycles to forecast
 }
 
 Options is cli.Cli {
@@ -23,7 +28,9 @@ Options is cli.Cli {
   replacement as "--replacement MG/L",
   every as "--every DAYS",
   ceiling as "--ceiling MG/L",
-  top_off_every as "--top-off-every DAYS"
+  top_off_every as "--top-off-every DAYS",
+  change as "--change LITERS",
+  cycles as "--cycles N"
 }
 
 fn Options.routine(self) -> Routine {
@@ -47,9 +54,31 @@ fn Options.routine(self) -> Routine {
   }
 }
 
+// Returns the change that the keeper asked to see, if any.
+fn Options.chosen_change(self, routine: Routine) -> Size? {
+  liters = try @change
+  if liters > routine.largest_change() {
+    fail cli.invalid("nitrate", "--change is more than the tank holds")
+  }
+
+  liters
+}
+
+fn print_forecast(routine: Routine, liters: Size, cycles: Count, ceiling: Amount) {
+  Console.print(report.table_heading(liters))
+  var forecast = Forecast(routine, liters), number = 0
+  while forecast.cycles_done < cycles {
+    number += 1
+    Console.print(report.table_row(number, forecast.next_day(), liters, ceiling))
+  }
+}
+
 fn main() -> u8 {
   options = cli.read<Options>("nitrate") catch e { return cli.report(e) }
   routine = options.routine() catch e { return cli.report(e) }
-  Console.print(report.summary(routine, options.ceiling))
+  chosen = options.chosen_change(routine) catch e { return cli.report(e) }
+
+  Console.print("{report.summary(routine, options.ceiling)}\n")
+  print_forecast(routine, chosen else 0, options.cycles, options.ceiling)
   0
 }

@@ -28,15 +28,43 @@ test "top-offs are never further apart than changes" with scenarios {
   })
 }
 
-table BadOption   | options: Str          | message: Str {
-  empty_tank      | "--volume 0"          | "--volume: has to be more than 0"
-  negative        | "--production -1"     | "--production: can't be negative"
-  no_days         | "--every 0"           | "--every: has to be at least 1"
-  no_top_off_days | "--top-off-every 0"   | "--top-off-every: has to be at least 1"
-  part_of_a_day   | "--every 1.5"         | "--every has to be an integer"
-  not_a_number    | "--nitrate NaN"       | "--nitrate has to be a number"
-  too_precise     | "--ceiling 0.0000001" | "--ceiling has to be a number with at most 6 decimal places"
-  runs_dry        | "--volume 7"          | "the tank would run dry"
+test "the forecast shows each day, the jobs, and the days over the ceiling" with scenarios {
+  with_tool(() => {
+    options = "--every 3 --top-off-every 2 --evaporation 10 --ceiling 26 --change 20 --cycles 2"
+    expect nitrate(options).stdout.lines()[5..13] == [
+      "Forecast with 20 L changes, at the end of each day:",
+      "  Day   Water L  Nitrate mg     mg/L       Then",
+      "    1     90.00     2100.00    23.34",
+      "    2     80.00     2200.00    27.50 OVER  top off 20 L -> 22.00",
+      "    3     90.00     2300.00    25.56       top off 10 L, change 20 L -> 19.40",
+      "    4     90.00     2040.00    22.67",
+      "    5     80.00     2140.00    26.75 OVER  top off 20 L -> 21.40",
+      "    6     90.00     2240.00    24.89       top off 10 L, change 20 L -> 18.92",
+    ]
+  })
+}
+
+test "a job that has nothing to do isn't listed" with scenarios {
+  with_tool(() => {
+    printed = nitrate("--evaporation 0 --change 0").stdout
+    expect printed.contains("Forecast with no water changes")
+    expect printed.contains("   28    100.00     4800.00    48.00 OVER\n")
+    expect not printed.contains("->")
+  })
+}
+
+table BadOption   | options: Str                 | message: Str {
+  empty_tank      | "--volume 0"                 | "--volume: has to be more than 0"
+  negative        | "--production -1"            | "--production: can't be negative"
+  no_days         | "--every 0"                  | "--every: has to be at least 1"
+  no_top_off_days | "--top-off-every 0"          | "--top-off-every: has to be at least 1"
+  part_of_a_day   | "--every 1.5"                | "--every has to be an integer"
+  not_a_number    | "--nitrate NaN"              | "--nitrate has to be a number"
+  too_precise     | "--ceiling 0.0000001"        | "--ceiling has to be a number with at most 6 decimal places"
+  no_cycles       | "--cycles 0"                 | "--cycles: has to be at least 1"
+  negative_change | "--change -1"                | "--change: can't be negative"
+  change_too_big  | "--volume 99.9 --change 100" | "--change is more than the tank holds"
+  runs_dry        | "--volume 7"                 | "the tank would run dry"
 }
 
 test "a bad option is refused with a reason" with scenarios {

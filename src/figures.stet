@@ -1,0 +1,47 @@
+// How numbers are written.
+import big { Integer }
+import ./fraction { Fraction, Positive }
+import ./routine { Amount, Measure, million }
+
+const hundredth = million / 100
+
+// Returns a measurement as the keeper would have typed it.
+pub fn plain(measure: Measure) -> Text { measure.text().without_trailing_zeros() }
+
+pub fn liters(water: Measure) -> Text { two_places(Fraction.whole(Integer.from_int(water.units))) }
+
+pub fn milligrams(femtograms: Fraction) -> Text { two_places(femtograms.over(million)) }
+
+// Writes a concentration, rounded up to two places, or to as many as the ceiling has.
+pub fn level(concentration: Fraction, ceiling: Amount) -> Text {
+  decimal_text(shown_level(concentration, ceiling), last_place(ceiling))
+}
+
+fn shown_level(concentration: Fraction, ceiling: Amount) -> Integer {
+  // Rounding never moves a concentration to the other side of the ceiling.
+  claim (result.value() > ceiling.units) == concentration.is_above(ceiling.units)
+
+  step = last_place(ceiling)
+  concentration.over(step).rounded(:ceiling).mul_int(step)
+}
+
+// Returns the value, in millionths, of the last digit that's shown beside this ceiling.
+fn last_place(ceiling: Amount) -> Positive {
+  for step in [hundredth, 1000, 100, 10] {
+    if ceiling.units % step == 0 { return step }
+  }
+
+  1
+}
+
+fn two_places(millionths: Fraction) -> Text {
+  decimal_text(millionths.over(hundredth).rounded(:half_up).mul_int(hundredth), hundredth)
+}
+
+// Writes a multiple of `step`, which is a power of ten, down to that step's digit.
+fn decimal_text(millionths: Integer, step: Positive) -> Text {
+  digits = millionths.decimal().pad_start(7, '0')
+  point = digits.size - 6
+  unused_places = "{step}".size - 1
+  "{digits[..point]}.{digits[point..digits.size - unused_places]}"
+}
