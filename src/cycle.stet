@@ -1,7 +1,7 @@
 // What happens within one cycle, worked out without going through its days.
 // Amounts of nitrate are in femtograms, as in a Tank.
 import big { Integer }
-import ./fraction { Positive, product }
+import ./fraction { Fraction, Positive, product }
 import ./routine { Amount, Count, Routine, million }
 
 // An evening just before a top-off. `water` is in microliters, and `made` is the nitrate that has
@@ -41,4 +41,34 @@ pub fn allowance(routine: Routine, ceiling: Amount) -> Integer {
   first = product(ceiling.units, scheduled.water).sub(scheduled.made)
   second = product(ceiling.units, last.water).sub(last.made)
   if first.compare(second) <= 0 { first } else { second }
+}
+
+// A cycle's highest concentration, in millionths of a mg/L, and the day that it's reached.
+pub data Peak { day: Count, level: Fraction }
+
+// Returns the peak of a cycle that starts at this concentration.
+pub fn peak_from(routine: Routine, concentration: Amount) -> Peak {
+  peak(routine, Fraction.whole(full_tank_at(routine, concentration)))
+}
+
+// Returns the peak that the cycles approach, or none if nitrate rises without limit.
+pub fn long_run_peak(routine: Routine, liters: Size) -> Peak? {
+  require liters <= routine.largest_change()
+
+  if liters == 0 {
+    return if routine.production == 0 { peak_from(routine, routine.nitrate) } else { none }
+  }
+
+  // This is the start that a cycle and its change lead back to.
+  changed = liters * million
+  made = Fraction.whole(made_in(routine, routine.change_every))
+  carried_over = made.times(routine.volume.units - changed).over(changed)
+  peak(routine, carried_over.plus(full_tank_at(routine, routine.replacement)))
+}
+
+fn peak(routine: Routine, start: Fraction) -> Peak {
+  (scheduled, last) = peak_evenings(routine)
+  first = Peak { day: scheduled.day, level: start.plus(scheduled.made).over(scheduled.water) }
+  second = Peak { day: last.day, level: start.plus(last.made).over(last.water) }
+  if second.level.exceeds(first.level) { second } else { first }
 }

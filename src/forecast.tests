@@ -1,9 +1,4 @@
-import ./fraction { Fraction }
-import ./samples { Sample, float_forecast, usual }
-
-fn in_mg_per_liter(level: Fraction) -> F64 {
-  (level.numerator.divide_to_float(level.denominator) else panic("it's small")) / 1e6
-}
+import ./samples { Sample, float_forecast, in_mg_per_liter, is_near, usual }
 
 test "top-offs are counted from the last change, and one comes before each change" {
   var forecast = Forecast(Routine { ..usual, top_off_every: 3 }, 25)
@@ -33,7 +28,6 @@ test "the forecast matches a plain one in floats" (sample: Sample, choice: u8) {
   liters = Int(choice) % (routine.largest_change() + 1)
   var forecast = Forecast(routine, liters)
   for expected in float_forecast(routine, liters, 4) {
-    level = in_mg_per_liter(forecast.next_day().evening.concentration())
-    expect (level - expected).abs() <= 1e-7 * max(expected, 1.0)
+    expect is_near(expected, in_mg_per_liter(forecast.next_day().evening.concentration()))
   }
 }

@@ -4,7 +4,7 @@ import big { Integer }
 
 pub type Positive = Int where it > 0
 
-// A fraction isn't reduced, so use `is_above` and not `==` to compare two.
+// A fraction isn't reduced, so use `exceeds` and not `==` to compare two.
 pub data Fraction { numerator: Integer, denominator: Integer } where denominator.sign() > 0
 
 // Returns `a * b`, which may be too large for an Int.
@@ -28,6 +28,10 @@ pub fn Fraction.over(self, divisor: Positive) -> Fraction {
 
 pub fn Fraction.is_above(self, number: Int) -> Bool {
   @numerator.compare(@denominator.mul_int(number)) > 0
+}
+
+pub fn Fraction.exceeds(self, other: Fraction) -> Bool {
+  @numerator.mul(other.denominator).compare(other.numerator.mul(@denominator)) > 0
 }
 
 pub fn Fraction.rounded(self, rounding: Round) -> Integer {

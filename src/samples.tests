@@ -1,4 +1,5 @@
 // Tanks for the other modules' tests.
+import ./fraction { Fraction }
 import ./routine { Amount, Routine, Volume }
 
 pub const usual = Routine {
@@ -64,4 +65,13 @@ pub fn float_forecast(routine: Routine, liters: Int, cycles: Int) -> List<F64> {
   }
 
   evenings
+}
+
+pub fn in_mg_per_liter(level: Fraction) -> F64 {
+  (level.numerator.divide_to_float(level.denominator) else panic("it's small")) / 1e6
+}
+
+// A float loses about eight digits in a tank that's down to its last microliter.
+pub fn is_near(expected: F64, actual: F64) -> Bool {
+  (actual - expected).abs() <= 1e-7 * max(expected, 1.0)
 }

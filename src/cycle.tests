@@ -1,0 +1,24 @@
+import ./samples { Sample, float_forecast, in_mg_per_liter, is_near, usual }
+
+expect peak_from(usual, 20).day == 7
+expect peak_from(Routine { ..usual, evaporation: 10, top_off_every: 3 }, 20).day == 6
+expect long_run_peak(usual, 0) is none
+
+test "the first peak is the highest evening of the first cycle" (sample: Sample) {
+  routine = sample.routine()
+  evenings = float_forecast(routine, 0, 1)
+  first = peak_from(routine, routine.nitrate)
+  expect is_near(evenings[first.day - 1], in_mg_per_liter(first.level))
+  expect is_near(evenings[first.day - 1], evenings.max() else panic("a cycle has a day"))
+}
+
+test "the long-run peak is the highest evening of a late cycle" (sample: Sample, choice: u8) {
+  routine = sample.routine()
+  liters = Int(choice) % (routine.largest_change() + 1)
+  highest = float_forecast(routine, liters, 400).last_items(routine.change_every).max()
+    else panic("a cycle has a day")
+  match long_run_peak(routine, liters) {
+    some(settled) => expect is_near(highest, in_mg_per_liter(settled.level))
+    none => expect liters == 0 and routine.production > 0
+  }
+}
