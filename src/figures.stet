@@ -8,6 +8,10 @@ const hundredth = million / 100
 // Returns a measurement as the keeper would have typed it.
 pub fn plain(measure: Measure) -> Text { measure.text().without_trailing_zeros() }
 
+pub fn every_so_many(days: Int) -> Text {
+  if days == 1 { "every day" } else { "every {days} days" }
+}
+
 pub fn liters(water: Measure) -> Text { two_places(Fraction.whole(Integer.from_int(water.units))) }
 
 pub fn milligrams(femtograms: Fraction) -> Text { two_places(femtograms.over(million)) }

@@ -1,8 +1,11 @@
-// The command: it reads the options and prints the report.
+// The command: it reads the options, and prints the forecast and the verdict. It exits with 0 if
+// some change holds the ceiling, with 1 if none does, and with 2 for a bad option.
 import cli
 import ./forecast { Forecast }
+import ./plan { smallest_change }
 import ./report
 import ./routine { Amount, Count, Routine, Volume, runs_dry }
+import ./verdict { verdict }
 
 type Liters = Int where it >= 0, "can't be negative"
 
@@ -16,7 +19,7 @@ data Options {
   every: Count,           // days between changes
   ceiling: Amount,        // the most nitrate that you'll allow
   top_off_every: Count?,  // days between top-offs (default: only just before each change)
-  change: Liters?,        // forecast with a change of this many whole liters
+  change: Liters?,        // forecast with this many whole liters (default: the smallest that works)
   cycles: Count = 4,      // how many cycles to forecast
 }
 
@@ -78,7 +81,14 @@ fn main() -> u8 {
   routine = options.routine() catch e { return cli.report(e) }
   chosen = options.chosen_change(routine) catch e { return cli.report(e) }
 
+  plan = smallest_change(routine, options.ceiling)
+  shown = chosen else match plan {
+    :change(liters) => liters
+    :impossible(_) => routine.largest_change()
+  }
+
   Console.print("{report.summary(routine, options.ceiling)}\n")
-  print_forecast(routine, chosen else 0, options.cycles, options.ceiling)
-  0
+  print_forecast(routine, shown, options.cycles, options.ceiling)
+  Console.print("\n{verdict(routine, options.ceiling, plan, chosen)}")
+  if plan is :change(_) { 0 } else { 1 }
 }

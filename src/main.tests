@@ -53,6 +53,72 @@ test "a job that has nothing to do isn't listed" with scenarios {
   })
 }
 
+// Returns the exit code, and the lines that follow the forecast.
+fn verdict_for(options: Str) -> (Int, List<Text>) {
+  outcome = nitrate(options)
+  [_, _, last] = outcome.stdout.split_text("\n\n").list() else panic("there are three parts")
+  (outcome.exit_code, last.lines().map(line => Text(line.trim())))
+}
+
+test "the smallest change is forecast, and compared with one liter less" with scenarios {
+  with_tool(() => {
+    expect nitrate("").stdout.contains("Forecast with 22 L changes")
+    expect not nitrate("--cycles 100").stdout.contains("OVER")
+    expect nitrate("--cycles 100 --change 21").stdout.contains("OVER")
+    expect verdict_for("")
+      == (
+        0,
+        [
+          "Change 22 L every 7 days. That's the least that keeps nitrate at or below 40 mg/L.",
+          "22 L holds the ceiling. In the long run, each cycle peaks at 39.59 mg/L.",
+          "21 L goes over. In the long run, each cycle peaks at 41.22 mg/L.",
+        ],
+      )
+  })
+}
+
+test "a change that the keeper asks about is judged too, once" with scenarios {
+  with_tool(() => {
+    expect verdict_for("--change 50").1[3]
+      == "50 L holds the ceiling. In the long run, each cycle peaks at 20.44 mg/L."
+    expect verdict_for("--change 0").1[3] == "0 L goes over. Nitrate rises without limit."
+    expect verdict_for("--change 21") == verdict_for("")
+  })
+}
+
+test "a tank that makes no nitrate needs no change" with scenarios {
+  with_tool(() => {
+    expect verdict_for("--production 0 --replacement 50")
+      == (
+        0,
+        [
+          "No water change is needed to keep nitrate at or below 40 mg/L.",
+          "0 L holds the ceiling. In the long run, each cycle peaks at 21.51 mg/L.",
+        ],
+      )
+  })
+}
+
+table Hopeless | options: Str   | reason: Str {
+  starts_above | "--nitrate 45" | "The tank starts at 45 mg/L, which is already above that."
+  too_late     | "--nitrate 35" | "It reaches 45.17 mg/L on day 7, before any water is changed."
+  dirty_water  | "--replacement 35"
+    | "The replacement water has too much: a tank of it reaches 45.17 mg/L in one cycle."
+  part_liter   | "--volume 100.5 --evaporation 0 --replacement 33.03"
+    | "It would take a change of over 100 L, and the tank doesn't hold another whole liter."
+}
+
+test "if no change can do it, the program says why" with scenarios {
+  case = each(Hopeless.all)
+  with_tool(() => {
+    (exit_code, lines) = verdict_for(case.options)
+    expect exit_code == 1
+    expect lines[0] == "No water change can keep nitrate at or below 40 mg/L."
+    expect lines[1] == case.reason
+    expect nitrate(case.options).stdout.contains("Forecast with 100 L changes")
+  })
+}
+
 table BadOption   | options: Str                 | message: Str {
   empty_tank      | "--volume 0"                 | "--volume: has to be more than 0"
   negative        | "--production -1"            | "--production: can't be negative"

@@ -1,11 +1,7 @@
-// Puts the program's answers into words.
-import ./figures { plain }
+// Writes the summary of the routine, and the daily table.
+import ./figures { every_so_many, plain }
 import ./forecast { Day }
 import ./routine { Amount, Routine }
-
-fn every_so_many(days: Int) -> Text {
-  if days == 1 { "every day" } else { "every {days} days" }
-}
 
 // Says what the forecast assumes, with units, so that a mistaken option gets noticed.
 pub fn summary(routine: Routine, ceiling: Amount) -> Text {

@@ -21,7 +21,10 @@ expect_text() {
 tank="--volume 100 --nitrate 20 --production 100 --evaporation 1 --replacement 5 --every 7"
 
 expect_exit 0 $tank --ceiling 40
-expect_text '100 L at 20 mg/L'
+expect_text 'Change 22 L every 7 days.'
+
+expect_exit 1 $tank --ceiling 10
+expect_text 'already above'
 
 expect_exit 2 $tank
 expect_text '--ceiling is needed'

@@ -1,0 +1,72 @@
+// Tells the keeper what to change, or why no change will do.
+import ./cycle { long_run_peak, peak_from }
+import ./figures { every_so_many, level, plain }
+import ./plan { Obstacle, Plan, is_enough }
+import ./routine { Amount, Routine }
+
+// `chosen` is a change that the keeper asked about.
+pub fn verdict(routine: Routine, ceiling: Amount, plan: Plan, chosen: Size?) -> Text {
+  goal = "nitrate at or below {plain(ceiling)} mg/L"
+  var lines = List<Text>(), compared = List<Size>()
+  match plan {
+    :change(0) => {
+      lines.push("No water change is needed to keep {goal}.")
+      compared = [0]
+    }
+    :change(liters) => {
+      schedule = every_so_many(routine.change_every)
+      lines.push("Change {liters} L {schedule}. That's the least that keeps {goal}.")
+      compared = [liters, liters - 1]
+    }
+    :impossible(obstacle) => {
+      lines.push("No water change can keep {goal}.")
+      lines.append(explanation(routine, ceiling, obstacle))
+      if chosen is none {
+        lines.push("The forecast shows the largest change, and isn't advice.")
+      }
+    }
+  }
+
+  if chosen is some(liters) { compared.push_unique(liters) }
+  for liters in compared { lines.push(outlook(routine, ceiling, liters)) }
+  lines.join("\n  ")
+}
+
+// Returns the reason, and then what the keeper could do about it.
+fn explanation(routine: Routine, ceiling: Amount, obstacle: Obstacle) -> List<Text> {
+  match obstacle {
+    :starts_above => [
+      "The tank starts at {plain(routine.nitrate)} mg/L, which is already above that.",
+      "Bring it down first, and run this again with the new reading.",
+    ]
+    :first_change_too_late => {
+      peak = peak_from(routine, routine.nitrate)
+      [
+        "It reaches {level(peak.level, ceiling)} mg/L on day {peak.day}, before any water is changed.",
+        "Bring it down first, or try changing or topping off more often.",
+      ]
+    }
+    :replacement_too_high => {
+      peak = peak_from(routine, routine.replacement)
+      [
+        "The replacement water has too much: a tank of it reaches {level(peak.level, ceiling)} mg/L in one cycle.",
+        "Use water with less nitrate.",
+      ]
+    }
+    :needs_part_liter => [
+      "It would take a change of over {routine.largest_change()} L, and the tank doesn't hold another whole liter.",
+      "Changing all {plain(routine.volume)} L would do it.",
+    ]
+  }
+}
+
+// Says where a change of this size leads.
+fn outlook(routine: Routine, ceiling: Amount, liters: Size) -> Text {
+  outcome = if is_enough(routine, ceiling, liters) { "holds the ceiling" } else { "goes over" }
+  trend = match long_run_peak(routine, liters) {
+    some(peak) => "In the long run, each cycle peaks at {level(peak.level, ceiling)} mg/L."
+    none => "Nitrate rises without limit."
+  }
+
+  "{liters} L {outcome}. {trend}"
+}
