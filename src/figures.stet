@@ -26,11 +26,35 @@ fn shown_level(concentration: Fraction, ceiling: Amount) -> Integer {
   claim (result.value() > ceiling.units) == concentration.is_above(ceiling.units)
 
   step = last_place(ceiling)
-  concentration.over(step).rounded(:ceiling).mul_int(step)
+  steps = concentration.over(step).rounded(:ceiling)
+  proof rounding_up_keeps_side(
+    concentration.top(),
+    concentration.bottom(),
+    step,
+    steps.value(),
+    ceiling.units,
+  )
+  steps.mul_int(step)
+}
+
+proof fn rounding_up_keeps_side(top: Int, bottom: Int, step: Int, steps: Int, limit: Int) {
+  require bottom > 0, step > 0, limit % step == 0
+  require 0 <= steps * (bottom * step) - top < bottom * step
+  claim (steps * step > limit) == (top > limit * bottom)
+
+  whole = limit / step
+  prove limit == whole * step
+  if steps <= whole {
+    mul_monotonic(steps, whole, bottom * step)
+  } else {
+    mul_monotonic(whole + 1, steps, bottom * step)
+  }
 }
 
 // Returns the value, in millionths, of the last digit that's shown beside this ceiling.
 fn last_place(ceiling: Amount) -> Positive {
+  claim ceiling.units % result == 0
+
   for step in [hundredth, 1000, 100, 10] {
     if ceiling.units % step == 0 { return step }
   }

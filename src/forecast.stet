@@ -1,4 +1,5 @@
 // Follows a tank through its routine, one day at a time.
+import ./model { fits, nitrate_on, scale, water_on }
 import ./routine { Routine }
 import ./tank { Tank }
 
@@ -12,19 +13,54 @@ pub type Forecast {
   pub readonly days_done: Int,  // in the current cycle
   pub readonly tank: Tank,
 }
+  claim fits(@routine, @liters) and @cycles_done >= 0 and 0 <= @days_done < @routine.change_every
+  claim has_nitrate_of(@tank, @routine, @liters, @cycles_done, @days_done)
+  claim @tank.water.units
+    == @routine.volume.units - @routine.evaporation.units * (@days_done % @routine.top_off_every)
+
+// Whether the tank holds exactly the nitrate that the model gives for this day.
+spec fn has_nitrate_of(tank: Tank, routine: Routine, liters: Int, cycle: Int, day: Int) -> Bool {
+  tank.nitrate.top() == nitrate_on(routine, liters, cycle, day)
+    and tank.nitrate.bottom() == scale(routine, cycle)
+}
 
 pub fn Forecast.new(routine: Routine, liters: Size) -> Forecast {
   require liters <= routine.largest_change()
+
+  claim result.routine == routine and result.liters == liters
+  claim result.cycles_done == 0 and result.days_done == 0
 
   tank = Tank(routine.volume, routine.nitrate)
   Forecast { routine, liters, cycles_done: 0, days_done: 0, tank }
 }
 
 pub fn Forecast.next_day(edit self) -> Day {
+  spec cycle = old @cycles_done
+  spec today = (old @days_done) + 1
+
+  // No day is skipped or repeated.
+  claim @routine == old @routine and @liters == old @liters
+  claim if today == @routine.change_every {
+    @cycles_done == cycle + 1 and @days_done == 0
+  } else {
+    @cycles_done == cycle and @days_done == today
+  }
+
+  // The evening is the one that the plan's claims are about.
+  claim has_nitrate_of(result.evening, @routine, @liters, cycle, today)
+  claim result.evening.water.units == water_on(@routine, today)
+  claim if result.topped_off is some(full) {
+    full.nitrate == result.evening.nitrate and full.water == @routine.volume
+  }
+
+  claim (result.changed is not none) == (today == @routine.change_every)
+  claim if result.changed is some(changed) { changed == @tank }
+
   @days_done += 1
   @tank.produce(@routine.production)
   @tank.evaporate(@routine.evaporation)
   var day = Day { evening: @tank, topped_off: none, changed: none }
+  prove has_nitrate_of(@tank, @routine, @liters, cycle, today)
 
   is_change_day = @days_done == @routine.change_every
   if is_change_day or @days_done % @routine.top_off_every == 0 {
@@ -34,6 +70,7 @@ pub fn Forecast.next_day(edit self) -> Day {
 
   if is_change_day {
     @tank.change_water(@liters, @routine.replacement)
+    prove has_nitrate_of(@tank, @routine, @liters, cycle + 1, 0)
     day.changed = @tank
     @cycles_done += 1
     @days_done = 0

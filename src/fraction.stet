@@ -7,26 +7,43 @@ pub type Positive = Int where it > 0
 // A fraction isn't reduced, so use `exceeds` and not `==` to compare two.
 pub data Fraction { numerator: Integer, denominator: Integer } where denominator.sign() > 0
 
+pub spec fn Fraction.top(self) -> Int { @numerator.value() }
+
+pub spec fn Fraction.bottom(self) -> Int { @denominator.value() }
+
 // Returns `a * b`, which may be too large for an Int.
-pub fn product(a: Int, b: Int) -> Integer { Integer.from_int(a).mul_int(b) }
+pub fn product(a: Int, b: Int) -> Integer {
+  claim result.value() == a * b
+
+  Integer.from_int(a).mul_int(b)
+}
 
 pub fn Fraction.whole(take number: Integer) -> Fraction {
   Fraction { numerator: number, denominator: Integer.from_int(1) }
 }
 
 pub fn Fraction.plus(take self, number: Integer) -> Fraction {
+  claim result.top() == (old self).top() + number.value() * (old self).bottom()
+  claim result.bottom() == (old self).bottom()
+
   Fraction { numerator: @numerator.add(number.mul(@denominator)), denominator: @denominator }
 }
 
 pub fn Fraction.times(self, factor: Int) -> Fraction {
+  claim result.top() == @top() * factor and result.bottom() == @bottom()
+
   Fraction { numerator: @numerator.mul_int(factor), denominator: @denominator }
 }
 
 pub fn Fraction.over(self, divisor: Positive) -> Fraction {
+  claim result.top() == @top() and result.bottom() == @bottom() * divisor
+
   Fraction { numerator: @numerator, denominator: @denominator.mul_int(divisor) }
 }
 
 pub fn Fraction.is_above(self, number: Int) -> Bool {
+  claim result == (@top() > number * @bottom())
+
   @numerator.compare(@denominator.mul_int(number)) > 0
 }
 

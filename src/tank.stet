@@ -15,6 +15,10 @@ pub fn Tank.new(water: Volume, concentration: Amount) -> Tank {
 pub fn Tank.concentration(self) -> Fraction { @nitrate.over(@water.units) }
 
 pub fn Tank.produce(edit self, milligrams: Amount) {
+  spec before = old @nitrate
+  claim @water == old @water and @nitrate.bottom() == before.bottom()
+  claim @nitrate.top() == before.top() + milligrams.units * million * before.bottom()
+
   @nitrate = @nitrate.plus(product(milligrams.units, million))
 }
 
@@ -36,6 +40,11 @@ pub fn Tank.top_off(edit self, volume: Volume) {
 // Takes out some water, with its share of the nitrate, and puts in as much replacement water.
 pub fn Tank.change_water(edit self, liters: Size, replacement: Amount) {
   require liters <= @water.units / million
+  spec before = old @nitrate
+  claim @water == old @water and @nitrate.bottom() == before.bottom() * @water.units
+  claim @nitrate.top()
+    == before.top() * (@water.units - liters * million)
+      + replacement.units * (liters * million) * @nitrate.bottom()
 
   changed = liters * million
   kept = @nitrate.times(@water.units - changed).over(@water.units)

@@ -1,0 +1,61 @@
+// What the claims mean by a tank's future. This is written from SPEC.md and the schedule in
+// README.md, and calls none of the program's code.
+//
+// Water is in microliters, concentrations in nanograms per liter, and nitrate in femtograms. A
+// claim has only whole numbers, so an amount of nitrate is a numerator over its cycle's `scale`.
+// Cycles count from 0. Day 0 of a cycle is its start, and each other day means that day's end.
+import ./routine { Amount, Routine }
+
+pub spec fn fits(routine: Routine, liters: Int) -> Bool {
+  0 <= liters and liters * 1_000_000 <= routine.volume.units
+}
+
+// Each change divides by the volume once more.
+pub spec fn scale(routine: Routine, cycle: Int) -> Int {
+  claim result >= 1
+
+  if cycle <= 0 { 1 } else { scale(routine, cycle - 1) * routine.volume.units }
+}
+
+pub spec fn produced(routine: Routine, days: Int) -> Int {
+  routine.production.units * 1_000_000 * days
+}
+
+// A change keeps the nitrate in the water that stays, and adds what's in the replacement water.
+// Nothing else takes any away: evaporation and top-offs have no part in this.
+pub spec fn nitrate_at_start(routine: Routine, liters: Int, cycle: Int) -> Int {
+  if cycle <= 0 { return routine.nitrate.units * routine.volume.units }
+
+  changed = liters * 1_000_000
+  before = nitrate_at_start(routine, liters, cycle - 1)
+    + produced(routine, routine.change_every) * scale(routine, cycle - 1)
+  before * (routine.volume.units - changed)
+    + routine.replacement.units * changed * scale(routine, cycle)
+}
+
+pub spec fn nitrate_on(routine: Routine, liters: Int, cycle: Int, day: Int) -> Int {
+  nitrate_at_start(routine, liters, cycle) + produced(routine, day) * scale(routine, cycle)
+}
+
+// The water that's left before that day's top-off, if it has one.
+pub spec fn water_on(routine: Routine, day: Int) -> Int {
+  days_since_top_off = if day <= 0 { 0 } else { (day - 1) % routine.top_off_every + 1 }
+  routine.volume.units - routine.evaporation.units * days_since_top_off
+}
+
+pub spec fn is_over(routine: Routine, ceiling: Amount, liters: Int, cycle: Int, day: Int) -> Bool {
+  nitrate_on(routine, liters, cycle, day)
+    > ceiling.units * water_on(routine, day) * scale(routine, cycle)
+}
+
+// These numbers have no limit, unlike an Int in a claim's `every`.
+pub spec data When { cycle: Int, day: Int }
+
+// Whether nitrate stays at or below the ceiling on every day of every cycle, forever.
+pub spec fn holds_forever(routine: Routine, ceiling: Amount, liters: Int) -> Bool {
+  every when: When {
+    if when.cycle >= 0 and 0 <= when.day <= routine.change_every {
+      not is_over(routine, ceiling, liters, when.cycle, when.day)
+    }
+  }
+}
