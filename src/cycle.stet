@@ -1,18 +1,45 @@
 // What happens within one cycle, worked out without going through its days.
 // Amounts of nitrate are in femtograms, as in a Tank.
+part proofs/cycle
+
 import big { Integer }
 import ./fraction { Fraction, Positive, product }
+import ./model { produced, water_on }
 import ./routine { Amount, Count, Routine, million }
+
+// The most nitrate that a cycle can start with, and be at or below the ceiling on this day.
+pub spec fn room_on(routine: Routine, ceiling: Amount, day: Int) -> Int {
+  ceiling.units * water_on(routine, day) - produced(routine, day)
+}
+
+pub spec fn last_scheduled_top_off(routine: Routine) -> Int {
+  routine.change_every - routine.change_every % routine.top_off_every
+}
+
+pub spec fn least_room(routine: Routine, ceiling: Amount) -> Int {
+  min(
+    room_on(routine, ceiling, last_scheduled_top_off(routine)),
+    room_on(routine, ceiling, routine.change_every),
+  )
+}
 
 // An evening just before a top-off. `water` is in microliters, and `made` is the nitrate that has
 // been made since the cycle began.
 data LowWater { day: Count, water: Positive, made: Integer }
 
+spec fn LowWater.is_evening_of(self, routine: Routine, day: Int) -> Bool {
+  @day == day and @water == water_on(routine, day) and @made.value() == produced(routine, day)
+}
+
 // Returns the only two evenings on which a cycle can peak. The last one has the most nitrate, but
 // the scheduled top-off before it may find less water. They're the same if the schedules line up.
 fn peak_evenings(routine: Routine) -> (LowWater, LowWater) {
+  claim result.0.is_evening_of(routine, last_scheduled_top_off(routine))
+  claim result.1.is_evening_of(routine, routine.change_every)
+
   days = routine.change_every
   interval = routine.top_off_every
+  proof day_before_multiple(days, interval)
   scheduled = low_water(routine, days - days % interval, interval)
   last = low_water(routine, days, (days - 1) % interval + 1)
   (scheduled, last)
@@ -26,6 +53,8 @@ fn low_water(routine: Routine, day: Count, days_since_top_off: Count) -> LowWate
 }
 
 pub fn made_in(routine: Routine, days: Count) -> Integer {
+  claim result.value() == produced(routine, days)
+
   product(routine.production.units, million).mul_int(days)
 }
 
@@ -37,6 +66,8 @@ pub fn full_tank_at(routine: Routine, concentration: Amount) -> Integer {
 // Returns the most nitrate that a cycle can start with, and stay at or below the ceiling. It's
 // negative if even a cycle that starts with none goes over.
 pub fn allowance(routine: Routine, ceiling: Amount) -> Integer {
+  claim result.value() == least_room(routine, ceiling)
+
   (scheduled, last) = peak_evenings(routine)
   first = product(ceiling.units, scheduled.water).sub(scheduled.made)
   second = product(ceiling.units, last.water).sub(last.made)

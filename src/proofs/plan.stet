@@ -1,0 +1,151 @@
+part of plan
+
+// Whether a cycle that starts right at the allowance is changed back down to it.
+spec fn keeps_up(routine: Routine, ceiling: Amount, liters: Int) -> Bool {
+  exact_excess(routine, ceiling) * (liters * 1_000_000)
+    >= produced(routine, routine.change_every) * routine.volume.units
+}
+
+spec fn exact_excess(routine: Routine, ceiling: Amount) -> Int {
+  least_room(routine, ceiling)
+    + produced(routine, routine.change_every)
+    - routine.replacement.units * routine.volume.units
+}
+
+spec fn starts_safely(routine: Routine, ceiling: Amount, liters: Int, cycle: Int) -> Bool {
+  nitrate_at_start(routine, liters, cycle) <= least_room(routine, ceiling) * scale(routine, cycle)
+}
+
+// Two comparisons decide the tank's whole future.
+proof fn decides_the_future(routine: Routine, ceiling: Amount, liters: Int) {
+  require fits(routine, liters)
+  claim holds_forever(routine, ceiling, liters)
+    == (starts_safely(routine, ceiling, liters, 0) and keeps_up(routine, ceiling, liters))
+
+  if holds_forever(routine, ceiling, liters) {
+    holding_starts_safely(routine, ceiling, liters, 0)
+    if not keeps_up(routine, ceiling, liters) {
+      // By this cycle, nitrate would have crept past the allowance.
+      late = least_room(routine, ceiling) * routine.volume.units + 1
+      creeps_up(routine, ceiling, liters, late)
+      holding_starts_safely(routine, ceiling, liters, late)
+      mul_monotonic(
+        nitrate_at_start(routine, liters, late),
+        least_room(routine, ceiling) * scale(routine, late),
+        routine.volume.units,
+      )
+    }
+  } else if starts_safely(routine, ceiling, liters, 0) and keeps_up(routine, ceiling, liters) {
+    prove every when: When {
+      if when.cycle >= 0 and 0 <= when.day <= routine.change_every {
+        not is_over(routine, ceiling, liters, when.cycle, when.day)
+      }
+    } by {
+      stays_safe(routine, ceiling, liters, when.cycle)
+      safe_start_holds(routine, ceiling, liters, when.cycle, when.day)
+    }
+  }
+}
+
+proof fn safe_start_holds(routine: Routine, ceiling: Amount, liters: Int, cycle: Int, day: Int) {
+  require starts_safely(routine, ceiling, liters, cycle), 0 <= day <= routine.change_every
+  claim not is_over(routine, ceiling, liters, cycle, day)
+
+  no_day_is_tighter(routine, ceiling, day)
+  mul_monotonic(least_room(routine, ceiling), room_on(routine, ceiling, day), scale(routine, cycle))
+}
+
+proof fn holding_starts_safely(routine: Routine, ceiling: Amount, liters: Int, cycle: Int) {
+  require holds_forever(routine, ceiling, liters), cycle >= 0
+  claim starts_safely(routine, ceiling, liters, cycle)
+
+  scheduled = When { cycle, day: last_scheduled_top_off(routine) }
+  last = When { cycle, day: routine.change_every }
+  prove not is_over(routine, ceiling, liters, scheduled.cycle, scheduled.day)
+  prove not is_over(routine, ceiling, liters, last.cycle, last.day)
+}
+
+proof fn stays_safe(routine: Routine, ceiling: Amount, liters: Int, cycle: Int) {
+  require fits(routine, liters), cycle >= 0
+  require starts_safely(routine, ceiling, liters, 0), keeps_up(routine, ceiling, liters)
+  claim starts_safely(routine, ceiling, liters, cycle)
+  decreases cycle
+
+  if cycle > 0 {
+    stays_safe(routine, ceiling, liters, cycle - 1)
+    change_keeps_up(
+      start: nitrate_at_start(routine, liters, cycle - 1),
+      unit: scale(routine, cycle - 1),
+      limit: least_room(routine, ceiling),
+      made: produced(routine, routine.change_every),
+      volume: routine.volume.units,
+      changed: liters * 1_000_000,
+      replacement: routine.replacement.units,
+    )
+  }
+}
+
+// While a change that falls short holds the ceiling, each cycle gains at least 1 / volume.
+proof fn creeps_up(routine: Routine, ceiling: Amount, liters: Int, cycle: Int) {
+  require fits(routine, liters), cycle >= 0
+  require holds_forever(routine, ceiling, liters), not keeps_up(routine, ceiling, liters)
+  claim nitrate_at_start(routine, liters, cycle) * routine.volume.units
+    >= cycle * scale(routine, cycle)
+  decreases cycle
+
+  if cycle > 0 {
+    creeps_up(routine, ceiling, liters, cycle - 1)
+    holding_starts_safely(routine, ceiling, liters, cycle - 1)
+    change_falls_short(
+      start: nitrate_at_start(routine, liters, cycle - 1),
+      unit: scale(routine, cycle - 1),
+      limit: least_room(routine, ceiling),
+      made: produced(routine, routine.change_every),
+      volume: routine.volume.units,
+      changed: liters * 1_000_000,
+      replacement: routine.replacement.units,
+    )
+    mul_monotonic(
+      cycle * scale(routine, cycle - 1),
+      nitrate_at_start(routine, liters, cycle),
+      routine.volume.units,
+    )
+  }
+}
+
+// These two are the algebra of one change, for a cycle that starts with `start / unit`.
+proof fn change_keeps_up(
+  start: Int,
+  unit: Int,
+  limit: Int,
+  made: Int,
+  volume: Int,
+  changed: Int,
+  replacement: Int,
+) {
+  require unit >= 1, 0 <= changed <= volume, start <= limit * unit
+  require (limit + made - replacement * volume) * changed >= made * volume
+  claim (start + made * unit) * (volume - changed) + replacement * changed * (unit * volume)
+    <= limit * (unit * volume)
+
+  mul_monotonic(start, limit * unit, volume - changed)
+  mul_monotonic(made * volume, (limit + made - replacement * volume) * changed, unit)
+}
+
+proof fn change_falls_short(
+  start: Int,
+  unit: Int,
+  limit: Int,
+  made: Int,
+  volume: Int,
+  changed: Int,
+  replacement: Int,
+) {
+  require unit >= 1, 0 <= changed <= volume, start <= limit * unit
+  require (limit + made - replacement * volume) * changed < made * volume
+  claim (start + made * unit) * (volume - changed) + replacement * changed * (unit * volume)
+    >= start * volume + unit
+
+  mul_monotonic(start, limit * unit, changed)
+  mul_monotonic((limit + made - replacement * volume) * changed + 1, made * volume, unit)
+}
