@@ -10,7 +10,7 @@ import big { Integer }
 import ./cycle {
   allowance, full_tank_at, last_scheduled_top_off, least_room, made_in, no_day_is_tighter, room_on,
 }
-import ./model { When, fits, holds_forever, is_over, nitrate_at_start, produced, scale }
+import ./model { When, fits, holds_forever, is_over, nitrate_at_start, produced, scale, water_on }
 import ./routine { Amount, Routine, million }
 
 pub type Plan = change(liters: Size) | impossible(Obstacle)
@@ -22,7 +22,43 @@ pub type Obstacle =
   | replacement_too_high   // A tank of nothing but replacement water goes over within a cycle.
   | needs_part_liter       // It takes more than the tank's whole liters.
 
+// Whether a cycle that starts with a full tank at this concentration goes over the ceiling.
+pub spec fn overshoots_from(routine: Routine, ceiling: Amount, concentration: Amount) -> Bool {
+  any day in 0..=routine.change_every {
+    concentration.units * routine.volume.units + produced(routine, day)
+      > ceiling.units * water_on(routine, day)
+  }
+}
+
+pub spec fn Obstacle.is_true_of(self, routine: Routine, ceiling: Amount) -> Bool {
+  is_late = overshoots_from(routine, ceiling, routine.nitrate)
+  is_dirty = overshoots_from(routine, ceiling, routine.replacement)
+  match self {
+    :starts_above => routine.nitrate > ceiling
+    :first_change_too_late => routine.nitrate <= ceiling and is_late
+    :replacement_too_high => not is_late and is_dirty
+    :needs_part_liter => not is_late and not is_dirty and routine.volume.units % 1_000_000 != 0
+  }
+}
+
 pub fn smallest_change(routine: Routine, ceiling: Amount) -> Plan {
+  claim if result is :change(liters) {
+    fits(routine, liters) and holds_forever(routine, ceiling, liters)
+  }
+
+  // Every smaller change fails, and if there's no plan, every change fails.
+  claim every other: Int {
+    if fits(routine, other) and holds_forever(routine, ceiling, other) {
+      result is :change(liters) and liters <= other
+    }
+  }
+
+  claim if result is :impossible(obstacle) { obstacle.is_true_of(routine, ceiling) }
+
+  proof decides_every_change(routine, ceiling)
+  proof decides_one_cycle(routine, ceiling, routine.nitrate)
+  proof decides_one_cycle(routine, ceiling, routine.replacement)
+
   if routine.nitrate > ceiling { return :impossible(:starts_above) }
   if not is_safe_start(routine, ceiling, routine.nitrate) {
     return :impossible(:first_change_too_late)
@@ -33,13 +69,23 @@ pub fn smallest_change(routine: Routine, ceiling: Amount) -> Plan {
     return :impossible(:replacement_too_high)
   }
 
-  // A change removes its share of the excess, and has to remove all that the cycle made.
-  needed = made_in(routine, routine.change_every)
-      .mul_int(routine.volume.units)
-      .div_rounded(excess(routine, ceiling).mul_int(million), :ceiling)
-    else panic("the excess is at least what a cycle makes")
-  liters = needed.to_int() else panic("changing all the water is enough")
+  liters = liters_to_keep_up(routine, ceiling)
   if liters > routine.largest_change() { :impossible(:needs_part_liter) } else { :change(liters) }
+}
+
+// A change removes its share of the excess, and has to remove all that the cycle made.
+fn liters_to_keep_up(routine: Routine, ceiling: Amount) -> Int {
+  proved require routine.production > 0
+  proved require routine.replacement.units * routine.volume.units <= least_room(routine, ceiling)
+  claim result >= 1 and (result - 1) * million < routine.volume.units
+  claim every liters: Int { keeps_up(routine, ceiling, liters) == (liters >= result) }
+
+  made = made_in(routine, routine.change_every)
+  removable = excess(routine, ceiling)
+  needed = made.mul_int(routine.volume.units).div_rounded(removable.mul_int(million), :ceiling)
+    else panic("the excess is at least what a cycle makes")
+  proof rounds_to_least(made.value(), removable.value(), routine.volume.units, needed.value())
+  needed.to_int() else panic("changing all the water is enough")
 }
 
 // Returns true if changes of this size keep nitrate at or below the ceiling forever.

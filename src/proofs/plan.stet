@@ -47,6 +47,40 @@ proof fn decides_the_future(routine: Routine, ceiling: Amount, liters: Int) {
   }
 }
 
+proof fn decides_every_change(routine: Routine, ceiling: Amount) {
+  claim every liters: Int {
+    if fits(routine, liters) {
+      holds_forever(routine, ceiling, liters)
+        == (starts_safely(routine, ceiling, liters, 0) and keeps_up(routine, ceiling, liters))
+    }
+  } by {
+    decides_the_future(routine, ceiling, liters)
+  }
+}
+
+proof fn decides_one_cycle(routine: Routine, ceiling: Amount, concentration: Amount) {
+  claim overshoots_from(routine, ceiling, concentration)
+    == (concentration.units * routine.volume.units > least_room(routine, ceiling))
+  claim if concentration > ceiling { overshoots_from(routine, ceiling, concentration) }
+
+  prove every day in 0..=routine.change_every {
+    room_on(routine, ceiling, day) >= least_room(routine, ceiling)
+  } by {
+    no_day_is_tighter(routine, ceiling, day)
+  }
+
+  no_day_is_tighter(routine, ceiling, 0)
+}
+
+proof fn rounds_to_least(made: Int, excess: Int, volume: Int, needed: Int) {
+  require 0 < made <= excess, volume > 0
+  require 0 <= needed * (excess * 1_000_000) - made * volume < excess * 1_000_000
+  claim needed >= 1 and (needed - 1) * 1_000_000 < volume
+  claim every liters: Int {
+    (excess * (liters * 1_000_000) >= made * volume) == (liters >= needed)
+  }
+}
+
 proof fn safe_start_holds(routine: Routine, ceiling: Amount, liters: Int, cycle: Int, day: Int) {
   require starts_safely(routine, ceiling, liters, cycle), 0 <= day <= routine.change_every
   claim not is_over(routine, ceiling, liters, cycle, day)
