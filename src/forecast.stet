@@ -1,6 +1,6 @@
 // Follows a tank through its routine, one day at a time.
-import ./model { fits, nitrate_on, scale, water_on }
-import ./routine { Routine }
+import ./model { fits, is_over, nitrate_on, scale, water_on }
+import ./routine { Amount, Routine }
 import ./tank { Tank }
 
 // The tank at the end of a day, and after each job that the keeper then does.
@@ -49,6 +49,11 @@ pub fn Forecast.next_day(edit self) -> Day {
   // The evening is the one that the plan's claims are about.
   claim has_nitrate_of(result.evening, @routine, @liters, cycle, today)
   claim result.evening.water.units == water_on(@routine, today)
+  claim every ceiling: Amount {
+    result.evening.concentration().is_above(ceiling.units)
+      == is_over(@routine, ceiling, @liters, cycle, today)
+  }
+
   claim if result.topped_off is some(full) {
     full.nitrate == result.evening.nitrate and full.water == @routine.volume
   }
