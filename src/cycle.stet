@@ -39,7 +39,6 @@ fn peak_evenings(routine: Routine) -> (LowWater, LowWater) {
 
   days = routine.change_every
   interval = routine.top_off_every
-  proof day_before_multiple(days, interval)
   scheduled = low_water(routine, days - days % interval, interval)
   last = low_water(routine, days, (days - 1) % interval + 1)
   (scheduled, last)

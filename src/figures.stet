@@ -41,14 +41,6 @@ proof fn rounding_up_keeps_side(top: Int, bottom: Int, step: Int, steps: Int, li
   require bottom > 0, step > 0, limit % step == 0
   require 0 <= steps * (bottom * step) - top < bottom * step
   claim (steps * step > limit) == (top > limit * bottom)
-
-  whole = limit / step
-  prove limit == whole * step
-  if steps <= whole {
-    mul_monotonic(steps, whole, bottom * step)
-  } else {
-    mul_monotonic(whole + 1, steps, bottom * step)
-  }
 }
 
 // Returns the value, in millionths, of the last digit that's shown beside this ceiling.

@@ -65,7 +65,6 @@ pub fn Forecast.next_day(edit self) -> Day {
   @tank.produce(@routine.production)
   @tank.evaporate(@routine.evaporation)
   var day = Day { evening: @tank, topped_off: none, changed: none }
-  prove has_nitrate_of(@tank, @routine, @liters, cycle, today)
 
   is_change_day = @days_done == @routine.change_every
   if is_change_day or @days_done % @routine.top_off_every == 0 {

@@ -14,8 +14,6 @@ pub proof fn no_day_is_tighter(routine: Routine, ceiling: Amount, day: Int) {
   // only falls.
   peak = if day <= scheduled { scheduled } else { days }
   if day > scheduled { remainders_rise(days, interval, day) }
-  prove water_on(routine, peak) <= water_on(routine, day)
-  mul_monotonic(water_on(routine, peak), water_on(routine, day), ceiling.units)
   mul_monotonic(day, peak, routine.production.units * 1_000_000)
 }
 
@@ -23,14 +21,9 @@ proof fn day_before_multiple(days: Int, interval: Int) {
   require 1 <= interval <= days
   claim days - days % interval >= 1
   claim (days - days % interval - 1) % interval == interval - 1
-
-  division_is_unique(days - days % interval - 1, interval, days / interval - 1, interval - 1)
 }
 
 proof fn remainders_rise(days: Int, interval: Int, day: Int) {
   require 1 <= interval <= days, days - days % interval < day <= days
   claim (day - 1) % interval <= (days - 1) % interval
-
-  division_is_unique(day - 1, interval, days / interval, days % interval - 1 - (days - day))
-  division_is_unique(days - 1, interval, days / interval, days % interval - 1)
 }

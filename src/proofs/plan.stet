@@ -29,11 +29,6 @@ proof fn decides_the_future(routine: Routine, ceiling: Amount, liters: Int) {
       late = least_room(routine, ceiling) * routine.volume.units + 1
       creeps_up(routine, ceiling, liters, late)
       holding_starts_safely(routine, ceiling, liters, late)
-      mul_monotonic(
-        nitrate_at_start(routine, liters, late),
-        least_room(routine, ceiling) * scale(routine, late),
-        routine.volume.units,
-      )
     }
   } else if starts_safely(routine, ceiling, liters, 0) and keeps_up(routine, ceiling, liters) {
     prove every when: When {
@@ -63,13 +58,12 @@ proof fn decides_one_cycle(routine: Routine, ceiling: Amount, concentration: Amo
     == (concentration.units * routine.volume.units > least_room(routine, ceiling))
   claim if concentration > ceiling { overshoots_from(routine, ceiling, concentration) }
 
+  // If any day is over the ceiling, so is one of the two peak evenings.
   prove every day in 0..=routine.change_every {
     room_on(routine, ceiling, day) >= least_room(routine, ceiling)
   } by {
     no_day_is_tighter(routine, ceiling, day)
   }
-
-  no_day_is_tighter(routine, ceiling, 0)
 }
 
 proof fn rounds_to_least(made: Int, excess: Int, volume: Int, needed: Int) {
@@ -86,7 +80,6 @@ proof fn safe_start_holds(routine: Routine, ceiling: Amount, liters: Int, cycle:
   claim not is_over(routine, ceiling, liters, cycle, day)
 
   no_day_is_tighter(routine, ceiling, day)
-  mul_monotonic(least_room(routine, ceiling), room_on(routine, ceiling, day), scale(routine, cycle))
 }
 
 proof fn holding_starts_safely(routine: Routine, ceiling: Amount, liters: Int, cycle: Int) {
@@ -105,18 +98,7 @@ proof fn stays_safe(routine: Routine, ceiling: Amount, liters: Int, cycle: Int) 
   claim starts_safely(routine, ceiling, liters, cycle)
   decreases cycle
 
-  if cycle > 0 {
-    stays_safe(routine, ceiling, liters, cycle - 1)
-    change_keeps_up(
-      start: nitrate_at_start(routine, liters, cycle - 1),
-      unit: scale(routine, cycle - 1),
-      limit: least_room(routine, ceiling),
-      made: produced(routine, routine.change_every),
-      volume: routine.volume.units,
-      changed: liters * 1_000_000,
-      replacement: routine.replacement.units,
-    )
-  }
+  if cycle > 0 { stays_safe(routine, ceiling, liters, cycle - 1) }
 }
 
 // While a change that falls short holds the ceiling, each cycle gains at least 1 / volume.
@@ -139,33 +121,10 @@ proof fn creeps_up(routine: Routine, ceiling: Amount, liters: Int, cycle: Int) {
       changed: liters * 1_000_000,
       replacement: routine.replacement.units,
     )
-    mul_monotonic(
-      cycle * scale(routine, cycle - 1),
-      nitrate_at_start(routine, liters, cycle),
-      routine.volume.units,
-    )
   }
 }
 
-// These two are the algebra of one change, for a cycle that starts with `start / unit`.
-proof fn change_keeps_up(
-  start: Int,
-  unit: Int,
-  limit: Int,
-  made: Int,
-  volume: Int,
-  changed: Int,
-  replacement: Int,
-) {
-  require unit >= 1, 0 <= changed <= volume, start <= limit * unit
-  require (limit + made - replacement * volume) * changed >= made * volume
-  claim (start + made * unit) * (volume - changed) + replacement * changed * (unit * volume)
-    <= limit * (unit * volume)
-
-  mul_monotonic(start, limit * unit, volume - changed)
-  mul_monotonic(made * volume, (limit + made - replacement * volume) * changed, unit)
-}
-
+// This is the algebra of one such change, for a cycle that starts with `start / unit`.
 proof fn change_falls_short(
   start: Int,
   unit: Int,
@@ -179,7 +138,4 @@ proof fn change_falls_short(
   require (limit + made - replacement * volume) * changed < made * volume
   claim (start + made * unit) * (volume - changed) + replacement * changed * (unit * volume)
     >= start * volume + unit
-
-  mul_monotonic(start, limit * unit, changed)
-  mul_monotonic((limit + made - replacement * volume) * changed + 1, made * volume, unit)
 }
