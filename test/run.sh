@@ -31,3 +31,30 @@ expect_text '--ceiling is needed'
 
 expect_exit 0 --help
 expect_text usage
+
+# The largest measurements, and the smallest.
+most=9223372036854.775807
+expect_exit 0 --volume $most --nitrate 0 --production 0 --evaporation 1000000000000 \
+  --replacement 9000000000000 --every 7 --top-off-every 1 --ceiling 1000000000000
+expect_text 'No water change is needed'
+
+expect_exit 1 --volume $most --nitrate $most --production $most --evaporation 1000000000000 \
+  --replacement $most --every 7 --ceiling $most
+expect_text 'on day 7, before any water is changed'
+
+expect_exit 0 --volume $most --nitrate 0 --production $most --evaporation 0 --replacement 0 \
+  --every 1 --ceiling 2
+expect_text 'Change 4611686018428 L every day.'
+
+least=0.000001
+expect_exit 1 --volume $least --nitrate 0 --production $least --evaporation 0 --replacement 0 \
+  --every 1 --ceiling 2
+expect_text 'Changing all 0.000001 L would do it.'
+
+# A century of weekly changes stays under the ceiling, and one very long cycle is printed in full.
+expect_exit 0 $tank --ceiling 40 --cycles 5218
+expect_text '36526     93.00     3681.82    39.59'
+if grep -q OVER out; then echo "the recommended change went over the ceiling"; exit 1; fi
+
+expect_exit 1 $tank --ceiling 40 --every 100000 --top-off-every 1 --cycles 1
+expect_text '100000     99.00 10002000.00 101030.31 OVER'
