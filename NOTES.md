@@ -11,3 +11,14 @@
 3. I'm never told to change more than I need: with one liter less, or any smaller change, nitrate goes over the ceiling sooner or later.
 4. I'm told that no change can do it only when that's so, and I'm given a true reason.
 5. The forecast is of the same tank that the advice is about, and rounding never makes a day look as if it's on the other side of the ceiling.
+
+## Other rules
+- A peak exactly at the ceiling holds it.
+- A tank that makes no nitrate, and stays under the ceiling as it evaporates, is told that it needs no change.
+- A routine in which the tank would run dry before a top-off is refused as a bad option, with no forecast. So is a `--change` that's more than the tank holds.
+- A `--top-off-every` that's longer than `--every` adds no top-offs.
+- If several things prevent an answer, the first of these is given: the tank starts above the ceiling, it goes over before the first change, the replacement water has too much nitrate, or the change would need the last fraction of a liter.
+- If no change can do it, the forecast shows the largest whole-liter change, unless `--change` names another.
+- `--change` doesn't affect the recommendation or the exit code.
+- Worked-out concentrations are rounded up, to two decimal places or as many as the ceiling has. The table's liters and milligrams are rounded to the nearest hundredth.
+- If an option is repeated, its last value is used.

@@ -1,3 +1,63 @@
 # nitrate
 
-Forecasts aquarium nitrate under a repeating water change routine. SPEC.md says what it's for.
+Forecasts aquarium nitrate under a repeating water change routine, and finds the smallest whole-liter change that keeps it at or below your ceiling for good. If no change can, it says why.
+
+Build it with `stet release -o out/nitrate`, and run:
+
+    out/nitrate --volume 100 --nitrate 20 --production 100 --evaporation 1 \
+      --replacement 5 --every 7 --ceiling 40 --top-off-every 3 --cycles 1
+
+It prints:
+
+    Tank:     100 L at 20 mg/L, with a ceiling of 40 mg/L
+    Each day: 100 mg of nitrate is made, and 1 L evaporates
+    Changes:  every 7 days, with water at 5 mg/L
+    Top-offs: every 3 days, and just before each change
+
+    Forecast with 21 L changes, at the end of each day:
+      Day   Water L  Nitrate mg     mg/L       Then
+        1     99.00     2100.00    21.22
+        2     98.00     2200.00    22.45
+        3     97.00     2300.00    23.72       top off 3 L -> 23.00
+        4     99.00     2400.00    24.25
+        5     98.00     2500.00    25.52
+        6     97.00     2600.00    26.81       top off 3 L -> 26.00
+        7     99.00     2700.00    27.28       top off 1 L, change 21 L -> 22.38
+
+    Change 21 L every 7 days. That's the least that keeps nitrate at or below 40 mg/L.
+      21 L holds the ceiling. In the long run, each cycle peaks at 38.73 mg/L.
+      20 L goes over. In the long run, each cycle peaks at 40.41 mg/L.
+
+| Option | Meaning |
+|-|-|
+| `--volume` | Liters of water in the full tank |
+| `--nitrate` | mg/L in the full tank today. 1 mg/L is 1 ppm |
+| `--production` | mg of nitrate made each day. A 100 L tank that rises 1 mg/L a day makes 100 mg |
+| `--evaporation` | Liters lost each day |
+| `--replacement` | mg/L in the replacement water |
+| `--every` | Days between changes |
+| `--ceiling` | The most mg/L that you'll allow |
+| `--top-off-every` | Optional. Days between top-offs |
+| `--change` | Optional. Forecast and judge a change of this many whole liters |
+| `--cycles` | Optional. How many cycles to print, 4 by default. The advice doesn't depend on it |
+
+Measurements may have up to six decimal places. The exit code is 0 if some change holds the ceiling, 1 if none does, and 2 for a bad option.
+
+## The schedule
+The tank is full today, and the first change is one cycle from now. Nitrate builds up and water evaporates all day, so each row shows the end of a day, when the concentration is highest. A day above the ceiling is marked `OVER`.
+
+You always top off with pure water just before a change. `--top-off-every` adds top-offs in between, counted from the last change. A cycle can then peak before one of those, and not on the day of the change.
+
+## What's proved and what's tested
+All arithmetic is exact. These are proved for every tank that the program accepts, against the model in src/model.stet:
+- Evaporation and top-offs leave the amount of nitrate as it was.
+- The recommended change fits in the tank, and holds the ceiling on every day of every cycle, forever.
+- Every smaller change, including one liter less, goes over the ceiling on some day.
+- The answer is that no change can do it only when no whole-liter change holds the ceiling, and the reason that's picked is true.
+- "Holds the ceiling" or "goes over" is decided correctly for any change that you ask about.
+- The forecast works out the model's water and nitrate for each day, with none skipped.
+- Rounding a concentration for display never moves it across the ceiling.
+
+These are only tested: reading the options, turning the answers into text, the peak figures and days quoted under the table, and that the program doesn't stop with an internal error. The tests also compare the forecast and the advice with a separate simulation in floats.
+
+Exact fractions grow with each change, so a very long forecast slows down. A century of weekly changes prints in under a second, and a century of daily ones in about seven.
