@@ -18,6 +18,7 @@
 - A routine in which the tank would run dry before a top-off is refused as a bad option, with no forecast. So is a `--change` that's more than the tank holds.
 - A `--top-off-every` that's longer than `--every` adds no top-offs.
 - If several things prevent an answer, the first of these is given: the tank starts above the ceiling, it goes over before the first change, the replacement water has too much nitrate, or the change would need the last fraction of a liter.
+- If the tank goes over before the first change, the first cycle's peak is quoted with the first day on which the table shows that figure. A later day may tie with it, or be higher by less than the last digit.
 - If no change can do it, the forecast shows the largest whole-liter change, unless `--change` names another.
 - `--change` doesn't affect the recommendation or the exit code.
 - Worked-out concentrations are rounded up, to two decimal places or as many as the ceiling has. The table's liters and milligrams are rounded to the nearest hundredth.

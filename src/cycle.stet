@@ -73,16 +73,14 @@ pub fn allowance(routine: Routine, ceiling: Amount) -> Integer {
   if first.compare(second) <= 0 { first } else { second }
 }
 
-// A cycle's highest concentration, in millionths of a mg/L, and the day that it's reached.
-pub data Peak { day: Count, level: Fraction }
-
-// Returns the peak of a cycle that starts at this concentration.
-pub fn peak_from(routine: Routine, concentration: Amount) -> Peak {
+// Returns the peak of a cycle that starts at this concentration. A peak is a cycle's highest
+// concentration, in millionths of a mg/L.
+pub fn peak_from(routine: Routine, concentration: Amount) -> Fraction {
   peak(routine, Fraction.whole(full_tank_at(routine, concentration)))
 }
 
 // Returns the peak that the cycles approach, or none if nitrate rises without limit.
-pub fn long_run_peak(routine: Routine, liters: Size) -> Peak? {
+pub fn long_run_peak(routine: Routine, liters: Size) -> Fraction? {
   require liters <= routine.largest_change()
 
   if liters == 0 {
@@ -96,9 +94,30 @@ pub fn long_run_peak(routine: Routine, liters: Size) -> Peak? {
   peak(routine, carried_over.plus(full_tank_at(routine, routine.replacement)))
 }
 
-fn peak(routine: Routine, start: Fraction) -> Peak {
+fn peak(routine: Routine, start: Fraction) -> Fraction {
   (scheduled, last) = peak_evenings(routine)
-  first = Peak { day: scheduled.day, level: start.plus(scheduled.made).over(scheduled.water) }
-  second = Peak { day: last.day, level: start.plus(last.made).over(last.water) }
-  if second.level.exceeds(first.level) { second } else { first }
+  first = start.plus(scheduled.made).over(scheduled.water)
+  second = start.plus(last.made).over(last.water)
+  if second.exceeds(first) { second } else { first }
+}
+
+// Returns the first day that ends above `limit`, which has to be below the first cycle's peak.
+pub fn first_day_above(routine: Routine, limit: Fraction) -> Count {
+  // The concentration falls at each top-off, but the peak so far never does, so search on that.
+  var too_early: Int = 0, late_enough: Int = routine.change_every
+  while late_enough - too_early > 1 {
+    middle = too_early + (late_enough - too_early) / 2
+    if peak_from(cut_short(routine, middle), routine.nitrate).exceeds(limit) {
+      late_enough = middle
+    } else {
+      too_early = middle
+    }
+  }
+
+  late_enough
+}
+
+// Returns a routine whose cycle is the first `days` of this one's.
+fn cut_short(routine: Routine, days: Count) -> Routine {
+  Routine { ..routine, change_every: days, top_off_every: min(routine.top_off_every, days) }
 }

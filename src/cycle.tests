@@ -1,15 +1,14 @@
 import ./samples { Sample, float_forecast, in_mg_per_liter, is_near, usual }
 
-expect peak_from(usual, 20).day == 7
-expect peak_from(Routine { ..usual, evaporation: 10, top_off_every: 3 }, 20).day == 6
 expect long_run_peak(usual, 0) is none
 
 test "the first peak is the highest evening of the first cycle" (sample: Sample) {
   routine = sample.routine()
   evenings = float_forecast(routine, 0, 1)
   first = peak_from(routine, routine.nitrate)
-  expect is_near(evenings[first.day - 1], in_mg_per_liter(first.level))
-  expect is_near(evenings[first.day - 1], evenings.max() else panic("a cycle has a day"))
+  day = first_day_above(routine, first.times(999_999_999).over(1_000_000_000))
+  expect is_near(evenings[day - 1], in_mg_per_liter(first))
+  expect is_near(evenings[day - 1], evenings.max() else panic("a cycle has a day"))
 }
 
 test "the long-run peak is the highest evening of a late cycle" (sample: Sample, choice: u8) {
@@ -18,7 +17,7 @@ test "the long-run peak is the highest evening of a late cycle" (sample: Sample,
   highest = float_forecast(routine, liters, 400).last_items(routine.change_every).max()
     else panic("a cycle has a day")
   match long_run_peak(routine, liters) {
-    some(settled) => expect is_near(highest, in_mg_per_liter(settled.level))
+    some(settled) => expect is_near(highest, in_mg_per_liter(settled))
     none => expect liters == 0 and routine.production > 0
   }
 }

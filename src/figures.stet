@@ -21,6 +21,11 @@ pub fn level(concentration: Fraction, ceiling: Amount) -> Text {
   decimal_text(shown_level(concentration, ceiling), last_place(ceiling))
 }
 
+// Returns the highest concentration that `level` writes as a lower figure than this one.
+pub fn figure_below(concentration: Fraction, ceiling: Amount) -> Fraction {
+  Fraction.whole(shown_level(concentration, ceiling).sub_int(last_place(ceiling)))
+}
+
 fn shown_level(concentration: Fraction, ceiling: Amount) -> Integer {
   // Rounding never moves a concentration to the other side of the ceiling.
   claim (result.value() > ceiling.units) == concentration.is_above(ceiling.units)

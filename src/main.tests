@@ -119,6 +119,19 @@ test "if no change can do it, the program says why" with scenarios {
   })
 }
 
+test "a peak that the table shows twice is quoted with its first day" with scenarios {
+  // In the second tank day 10 is higher than day 5, but by too little for the table to show.
+  (production, figure) = each(("0", "48.51"), ("0.000001", "48.52"))
+  tank = "--volume 11 --nitrate 4.41 --production {production} --evaporation 2 --replacement 0"
+  options = "{tank} --every 10 --top-off-every 5 --ceiling 27.6 --cycles 1"
+  with_tool(() => {
+    rows = nitrate(options).stdout.lines().filter(line => line.contains("{figure} OVER"))
+    expect rows.map(row => Text(row[..5].trim())) == ["5", "10"]
+    expect verdict_for(options).1[1]
+      == "It reaches {figure} mg/L on day 5, before any water is changed."
+  })
+}
+
 table BadOption   | options: Str                 | message: Str {
   empty_tank      | "--volume 0"                 | "--volume: has to be more than 0"
   negative        | "--production -1"            | "--production: can't be negative"

@@ -1,8 +1,8 @@
 // Tells the keeper what to change, or why no change will do.
-import ./cycle { long_run_peak, peak_from }
-import ./figures { every_so_many, level, plain }
+import ./cycle { first_day_above, long_run_peak, peak_from }
+import ./figures { every_so_many, figure_below, level, plain }
 import ./plan { Obstacle, Plan, is_enough }
-import ./routine { Amount, Routine }
+import ./routine { Amount, Count, Routine }
 
 // `chosen` is a change that the keeper asked about.
 pub fn verdict(routine: Routine, ceiling: Amount, plan: Plan, chosen: Size?) -> Text {
@@ -41,15 +41,16 @@ fn explanation(routine: Routine, ceiling: Amount, obstacle: Obstacle) -> List<Te
     ]
     :first_change_too_late => {
       peak = peak_from(routine, routine.nitrate)
+      day = peak_day(routine, ceiling)
       [
-        "It reaches {level(peak.level, ceiling)} mg/L on day {peak.day}, before any water is changed.",
+        "It reaches {level(peak, ceiling)} mg/L on day {day}, before any water is changed.",
         "Bring it down first, or try changing or topping off more often.",
       ]
     }
     :replacement_too_high => {
       peak = peak_from(routine, routine.replacement)
       [
-        "The replacement water has too much: a tank of it reaches {level(peak.level, ceiling)} mg/L in one cycle.",
+        "The replacement water has too much: a tank of it reaches {level(peak, ceiling)} mg/L in one cycle.",
         "Use water with less nitrate.",
       ]
     }
@@ -60,11 +61,17 @@ fn explanation(routine: Routine, ceiling: Amount, obstacle: Obstacle) -> List<Te
   }
 }
 
+// Returns the first day on which the table shows the first cycle's peak. A later day may tie with
+// it, or be higher by less than the table's last digit.
+fn peak_day(routine: Routine, ceiling: Amount) -> Count {
+  first_day_above(routine, figure_below(peak_from(routine, routine.nitrate), ceiling))
+}
+
 // Says where a change of this size leads.
 fn outlook(routine: Routine, ceiling: Amount, liters: Size) -> Text {
   outcome = if is_enough(routine, ceiling, liters) { "holds the ceiling" } else { "goes over" }
   trend = match long_run_peak(routine, liters) {
-    some(peak) => "In the long run, each cycle peaks at {level(peak.level, ceiling)} mg/L."
+    some(peak) => "In the long run, each cycle peaks at {level(peak, ceiling)} mg/L."
     none => "Nitrate rises without limit."
   }
 
