@@ -1,5 +1,7 @@
 // These tests run the real main on a simulated machine.
 import server/scenarios { CommandResult, run_command }
+import ./reference { Request }
+import ./samples { Sample }
 
 const usual_tank = "--volume 100 --nitrate 20 --production 100 --evaporation 1 --replacement 5"
 
@@ -153,4 +155,82 @@ test "a bad option is refused with a reason" with scenarios {
     expect outcome.exit_code == 2 and outcome.stdout == ""
     expect outcome.stderr.contains(bad.message)
   })
+}
+
+type Few = Int where 1 <= it <= 3
+
+// A ceiling is either a round number, or within a millionth of the lowest that some change holds.
+type Ceiling = round(u8) | near(liters: u8, offset: Few)
+
+// The options that a Routine doesn't hold. A change may be one liter more than fits.
+data Extras { ceiling: Ceiling, top_off_every: u8?, change: u8?, cycles: Few? }
+
+fn Extras.request(self, routine: Routine) -> Request {
+  sizes = routine.largest_change() + 1
+  var request = Request {
+    volume: routine.volume.units,
+    nitrate: routine.nitrate.units,
+    production: routine.production.units,
+    evaporation: routine.evaporation.units,
+    replacement: routine.replacement.units,
+    ceiling: 0,
+    days: routine.change_every,
+    top_off_every: @top_off_every.map(days => Int(days) % (routine.change_every + 1) + 1),
+    change: @change.map(liters => Int(liters) % (sizes + 1)),
+    cycles: @cycles.map(count => Int(count)),
+  }
+
+  if request.refusal() is not none { return request }
+
+  request.ceiling = match @ceiling {
+    :round(level) => Int(level) % 40 * 1_000_000
+    :near(liters, offset) => {
+      tightest = request.tightest_ceiling(sizes - 1 - Int(liters) % sizes) else 0
+      max(tightest.checked_add(offset - 2) else tightest, 0)
+    }
+  }
+
+  request
+}
+
+// Expects exactly the reference's exit code and output.
+fn expect_reference(request: Request, outcome: CommandResult, candidates: [Int]) {
+  if request.refusal() is some(message) {
+    expect outcome.exit_code == 2 and outcome.stdout == "" and outcome.stderr.contains(message)
+    return
+  }
+
+  (exit_code, stdout) = request.answer(candidates)
+  expect outcome == CommandResult { exit_code, stdout }
+}
+
+test "a small tank gets the reference's output" (sample: Sample, extras: Extras) with scenarios {
+  request = extras.request(sample.routine())
+  var every_change = List<Int>()
+  for liters in 0..=request.whole_liters() { every_change.push(liters) }
+  with_tool(() => expect_reference(request, run_command(request.command_line()), every_change))
+}
+
+test "a tank of any size gets the reference's output" (drawn: Routine, extras: Extras)
+    with scenarios {
+  // Every day is printed, so the cycle is kept short.
+  days = (drawn.change_every - 1) % 12 + 1
+  request = extras.request(Routine {
+    ..drawn,
+    change_every: days,
+    top_off_every: min(drawn.top_off_every, days),
+  })
+
+  with_tool(() => {
+    // There are too many changes to try, so try the advice, one liter less, and both extremes.
+    outcome = run_command(request.command_line())
+    advised = advised_liters(outcome.stdout) else 0
+    expect advised <= request.whole_liters()
+    expect_reference(request, outcome, [0, max(advised - 1, 0), advised, request.whole_liters()])
+  })
+}
+
+fn advised_liters(stdout: Str) -> Int? {
+  advice = try stdout.cut_text("\nChange ").1
+  advice.cut(' ').0.to_int()
 }

@@ -1,0 +1,285 @@
+// A slow, plain version of the whole command, written from README.md and NOTES.md. It shares no
+// code with the program, and has to stay that way: it walks through every day in liters and
+// milligrams, tries one change after another, and writes its own digits.
+import big { Integer }
+
+// What the keeper types. Each measurement is in millionths.
+pub data Request {
+  volume: Int,
+  nitrate: Int,
+  production: Int,
+  evaporation: Int,
+  replacement: Int,
+  ceiling: Int,
+  days: Int,
+  top_off_every: Int?,
+  change: Int?,
+  cycles: Int?,
+}
+
+pub fn Request.command_line(self) -> Text {
+  var line = "--volume {typed(@volume)} --nitrate {typed(@nitrate)} --ceiling {typed(@ceiling)}"
+  line += " --production {typed(@production)} --evaporation {typed(@evaporation)}"
+  line += " --replacement {typed(@replacement)} --every {@days}"
+  if @top_off_every is some(days) { line += " --top-off-every {days}" }
+  if @change is some(liters) { line += " --change {liters}" }
+  if @cycles is some(count) { line += " --cycles {count}" }
+  line
+}
+
+pub fn Request.whole_liters(self) -> Int { @volume / 1_000_000 }
+
+// Returns part of the message that the request is refused with, if it is.
+pub fn Request.refusal(self) -> Text? {
+  var water = @volume
+  for day in 1..=@days {
+    water -= @evaporation
+    if water <= 0 { return "the tank would run dry" }
+    if @tops_off_on(day) { water = @volume }
+  }
+
+  if (@change else 0) > @whole_liters() { "--change is more than the tank holds" } else { none }
+}
+
+// Returns the exit code and the output. The first of `candidates` that holds is recommended.
+pub fn Request.answer(self, candidates: [Int]) -> (Int, Text) {
+  best = candidates.filter(liters => @holds(liters)).first()
+  shown = @change else best else @whole_liters()
+  parts = [@summary().join("\n"), @table(shown).join("\n"), @verdict(best).join("\n  ")]
+  (if best is none { 1 } else { 0 }, "{parts.join("\n\n")}\n")
+}
+
+// Returns the lowest ceiling, in millionths, that this change holds, if there is one.
+pub fn Request.tightest_ceiling(self, liters: Int) -> Int? {
+  settled = try @settled_peak(liters)
+  highest([@peak(@full_at(@nitrate)), settled]).in_places(6, :ceiling).to_int()
+}
+
+// The tank
+
+data Evening { water: Int, milligrams: Ratio, is_topped_off: Bool }
+
+fn Evening.level(self) -> Ratio { @milligrams.over(measured(@water)) }
+
+fn Request.tops_off_on(self, day: Int) -> Bool {
+  day == @days or @top_off_every is some(interval) and day % interval == 0
+}
+
+fn Request.full_at(self, level: Int) -> Ratio { measured(level).times(measured(@volume)) }
+
+fn Request.evenings(self, start: Ratio) -> List<Evening> {
+  var evenings = List<Evening>(), water = @volume, milligrams = start
+  for day in 1..=@days {
+    water -= @evaporation
+    milligrams = milligrams.plus(measured(@production))
+    evenings.push(Evening { water, milligrams, is_topped_off: @tops_off_on(day) })
+    if @tops_off_on(day) { water = @volume }
+  }
+
+  evenings
+}
+
+fn Request.next_start(self, start: Ratio, liters: Int) -> Ratio {
+  before = @evenings(start)[@days - 1].milligrams
+  removed = before.over(measured(@volume)).times(whole(liters))
+  before.minus(removed).plus(measured(@replacement).times(whole(liters)))
+}
+
+fn Request.peak(self, start: Ratio) -> Ratio {
+  highest(@evenings(start).map(evening => evening.level()))
+}
+
+// One start leads to the next along a straight line, so two points give the start that stays put.
+fn Request.settled_peak(self, liters: Int) -> Ratio? {
+  gained = @next_start(whole(0), liters)
+  share_lost = whole(1).plus(gained).minus(@next_start(whole(1), liters))
+  if share_lost.exceeds(whole(0)) { return @peak(gained.over(share_lost)) }
+  if gained.exceeds(whole(0)) { none } else { @peak(@full_at(@nitrate)) }
+}
+
+fn Request.is_over(self, level: Ratio) -> Bool { level.exceeds(measured(@ceiling)) }
+
+// Every cycle lies between the first one and the one that they settle on.
+fn Request.holds(self, liters: Int) -> Bool {
+  settled = @settled_peak(liters) else return false
+  not @is_over(settled) and not @is_over(@peak(@full_at(@nitrate)))
+}
+
+// The text
+
+fn Request.summary(self) -> List<Text> {
+  extra = match @top_off_every {
+    some(days) if days < @days => "{schedule(days)}, and "
+    else => ""
+  }
+
+  [
+    "Tank:     {typed(@volume)} L at {typed(@nitrate)} mg/L, with a ceiling of {typed(@ceiling)} mg/L",
+    "Each day: {typed(@production)} mg of nitrate is made, and {typed(@evaporation)} L evaporates",
+    "Changes:  {schedule(@days)}, with water at {typed(@replacement)} mg/L",
+    "Top-offs: {extra}just before each change",
+  ]
+}
+
+fn Request.table(self, liters: Int) -> List<Text> {
+  title = if liters == 0 { "no water changes" } else { "{liters} L changes" }
+  var lines: List<Text> = [
+    "Forecast with {title}, at the end of each day:",
+    "  Day   Water L  Nitrate mg     mg/L       Then",
+  ]
+  var start = @full_at(@nitrate)
+  for cycle in 0..(@cycles else 4) {
+    next = @next_start(start, liters)
+    for index, evening in @evenings(start) {
+      var jobs = List<Text>(), left = evening.milligrams
+      if evening.is_topped_off and evening.water < @volume {
+        jobs.push("top off {typed(@volume - evening.water)} L")
+      }
+
+      if index + 1 == @days and liters > 0 {
+        jobs.push("change {liters} L")
+        left = next
+      }
+
+      var line = "{cycle * @days + index + 1}".pad_start(5)
+      line += " {measured(evening.water).written(2, :half_up).pad_start(9)}"
+      line += " {evening.milligrams.written(2, :half_up).pad_start(11)}"
+      line += " {@figure(evening.level()).pad_start(8)}"
+      line += if @is_over(evening.level()) { " OVER" } else { "     " }
+      if jobs.size > 0 {
+        line += "  {jobs.join(", ")} -> {@figure(left.over(measured(@volume)))}"
+      }
+
+      lines.push(line.trim_end())
+    }
+
+    start = next
+  }
+
+  lines
+}
+
+fn Request.verdict(self, best: Int?) -> List<Text> {
+  goal = "nitrate at or below {typed(@ceiling)} mg/L"
+  var lines = List<Text>(), judged = List<Int>()
+  if best is some(liters) {
+    advice = "Change {liters} L {schedule(@days)}. That's the least that keeps {goal}."
+    lines.push(if liters == 0 { "No water change is needed to keep {goal}." } else { advice })
+    judged.push(liters)
+    if liters > 0 { judged.push(liters - 1) }
+  } else {
+    lines.push("No water change can keep {goal}.")
+    lines.append(@reason())
+    if @change is none {
+      lines.push("The forecast shows the largest change, and isn't advice.")
+    }
+  }
+
+  if @change is some(liters) and not judged.has(liters) { judged.push(liters) }
+  for liters in judged {
+    outcome = if @holds(liters) { "holds the ceiling" } else { "goes over" }
+    trend = match @settled_peak(liters) {
+      some(peak) => "In the long run, each cycle peaks at {@figure(peak)} mg/L."
+      none => "Nitrate rises without limit."
+    }
+
+    lines.push("{liters} L {outcome}. {trend}")
+  }
+
+  lines
+}
+
+fn Request.reason(self) -> List<Text> {
+  if @nitrate > @ceiling {
+    return [
+      "The tank starts at {typed(@nitrate)} mg/L, which is already above that.",
+      "Bring it down first, and run this again with the new reading.",
+    ]
+  }
+
+  first = @peak(@full_at(@nitrate))
+  if @is_over(first) {
+    column = @evenings(@full_at(@nitrate)).map(evening => @figure(evening.level()))
+    index = column.find(@figure(first)) else panic("the peak is one of the evenings")
+    return [
+      "It reaches {@figure(first)} mg/L on day {index + 1}, before any water is changed.",
+      "Bring it down first, or try changing or topping off more often.",
+    ]
+  }
+
+  fresh = @peak(@full_at(@replacement))
+  if @is_over(fresh) {
+    return [
+      "The replacement water has too much: a tank of it reaches {@figure(fresh)} mg/L in one cycle.",
+      "Use water with less nitrate.",
+    ]
+  }
+
+  [
+    "It would take a change of over {@whole_liters()} L, and the tank doesn't hold another whole liter.",
+    "Changing all {typed(@volume)} L would do it.",
+  ]
+}
+
+fn Request.figure(self, level: Ratio) -> Text {
+  (_, decimals) = typed(@ceiling).cut('.')
+  level.written(max((decimals else "").size, 2), :ceiling)
+}
+
+fn schedule(days: Int) -> Text {
+  if days == 1 { "every day" } else { "every {days} days" }
+}
+
+fn typed(millionths: Int) -> Text {
+  var decimals = (millionths % 1_000_000).zero_pad(6)
+  while decimals.ends_with("0") { _ = decimals.pop() }
+  "{millionths / 1_000_000}.{decimals}".trim_suffix(".")
+}
+
+// Exact numbers. A bottom is always positive.
+
+data Ratio { top: Integer, bottom: Integer }
+
+fn whole(number: Int) -> Ratio {
+  Ratio { top: Integer.from_int(number), bottom: Integer.from_int(1) }
+}
+
+fn measured(millionths: Int) -> Ratio { whole(millionths).over(whole(1_000_000)) }
+
+fn Ratio.plus(self, other: Ratio) -> Ratio {
+  Ratio {
+    top: @top.mul(other.bottom).add(other.top.mul(@bottom)),
+    bottom: @bottom.mul(other.bottom),
+  }
+}
+
+fn Ratio.minus(self, other: Ratio) -> Ratio { @plus(other.times(whole(-1))) }
+
+fn Ratio.times(self, other: Ratio) -> Ratio {
+  Ratio { top: @top.mul(other.top), bottom: @bottom.mul(other.bottom) }
+}
+
+fn Ratio.over(self, other: Ratio) -> Ratio {
+  @times(Ratio { top: other.bottom, bottom: other.top })
+}
+
+fn Ratio.exceeds(self, other: Ratio) -> Bool { @minus(other).top.sign() > 0 }
+
+fn highest(levels: [Ratio]) -> Ratio {
+  var best = levels[0]
+  for level in levels {
+    if level.exceeds(best) { best = level }
+  }
+
+  best
+}
+
+fn Ratio.in_places(self, places: Int, rounding: Round) -> Integer {
+  @top.mul_int(10.pow(places)).div_rounded(@bottom, rounding) else panic("a bottom is positive")
+}
+
+fn Ratio.written(self, places: Int, rounding: Round) -> Text {
+  var digits = @in_places(places, rounding).decimal().pad_start(places + 1, '0')
+  digits.insert(digits.size - places, ".")
+  digits
+}
