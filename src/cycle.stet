@@ -4,7 +4,7 @@ part proofs/cycle
 
 import big { Integer }
 import ./fraction { Fraction, Positive, product }
-import ./model { produced, water_on }
+import ./model { Ratio, is_peak, level_from, produced, tankful, water_on }
 import ./routine { Amount, Count, Routine, million }
 
 // The most nitrate that a cycle can start with, and be at or below the ceiling on this day.
@@ -76,6 +76,8 @@ pub fn allowance(routine: Routine, ceiling: Amount) -> Integer {
 // Returns the peak of a cycle that starts at this concentration. A peak is a cycle's highest
 // concentration, in millionths of a mg/L.
 pub fn peak_from(routine: Routine, concentration: Amount) -> Fraction {
+  claim is_peak(routine, tankful(routine, concentration), result.ratio())
+
   peak(routine, Fraction.whole(full_tank_at(routine, concentration)))
 }
 
@@ -95,29 +97,56 @@ pub fn long_run_peak(routine: Routine, liters: Size) -> Fraction? {
 }
 
 fn peak(routine: Routine, start: Fraction) -> Fraction {
+  proved require start.top() >= 0
+  claim is_peak(routine, start.ratio(), result.ratio())
+
   (scheduled, last) = peak_evenings(routine)
   first = start.plus(scheduled.made).over(scheduled.water)
   second = start.plus(last.made).over(last.water)
+  proof peaks_on_a_peak_evening(routine, start.ratio(), first.ratio(), second.ratio())
   if second.exceeds(first) { second } else { first }
+}
+
+pub spec fn first_level(routine: Routine, day: Int) -> Ratio {
+  level_from(routine, tankful(routine, routine.nitrate), day)
+}
+
+// Whether the first cycle is above `limit` on any evening up to this one.
+pub spec fn is_above_by(routine: Routine, limit: Ratio, last_day: Int) -> Bool {
+  any day in 1..=last_day { first_level(routine, day).is_higher(limit) }
 }
 
 // Returns the first day that ends above `limit`, which has to be below the first cycle's peak.
 pub fn first_day_above(routine: Routine, limit: Fraction) -> Count {
+  proved require is_above_by(routine, limit.ratio(), routine.change_every)
+  claim result <= routine.change_every and first_level(routine, result).is_higher(limit.ratio())
+  claim not is_above_by(routine, limit.ratio(), result - 1)
+
   // The concentration falls at each top-off, but the peak so far never does, so search on that.
   var too_early: Int = 0, late_enough: Int = routine.change_every
   while late_enough - too_early > 1 {
+    invariant 0 <= too_early < late_enough <= routine.change_every
+    invariant not is_above_by(routine, limit.ratio(), too_early)
+    invariant is_above_by(routine, limit.ratio(), late_enough)
+
     middle = too_early + (late_enough - too_early) / 2
-    if peak_from(cut_short(routine, middle), routine.nitrate).exceeds(limit) {
-      late_enough = middle
-    } else {
-      too_early = middle
-    }
+    if passes_by(routine, limit, middle) { late_enough = middle } else { too_early = middle }
   }
 
   late_enough
 }
 
-// Returns a routine whose cycle is the first `days` of this one's.
-fn cut_short(routine: Routine, days: Count) -> Routine {
-  Routine { ..routine, change_every: days, top_off_every: min(routine.top_off_every, days) }
+fn passes_by(routine: Routine, limit: Fraction, day: Count) -> Bool {
+  require day <= routine.change_every
+  claim result == is_above_by(routine, limit.ratio(), day)
+
+  cut_short = Routine {
+    ..routine,
+    change_every: day,
+    top_off_every: min(routine.top_off_every, day),
+  }
+
+  highest = peak_from(cut_short, routine.nitrate)
+  proof peak_so_far_decides(routine, cut_short, highest.ratio(), limit.ratio())
+  highest.exceeds(limit)
 }

@@ -1,6 +1,9 @@
 // How numbers are written.
+part proofs/figures
+
 import big { Integer }
 import ./fraction { Fraction, Positive }
+import ./model { Ratio, figure, last_digit }
 import ./routine { Amount, Measure, million }
 
 const hundredth = million / 100
@@ -23,10 +26,15 @@ pub fn level(concentration: Fraction, ceiling: Amount) -> Text {
 
 // Returns the highest concentration that `level` writes as a lower figure than this one.
 pub fn figure_below(concentration: Fraction, ceiling: Amount) -> Fraction {
+  claim result.top() == figure(concentration.ratio(), ceiling) - last_digit(ceiling)
+  claim result.bottom() == 1
+
   Fraction.whole(shown_level(concentration, ceiling).sub_int(last_place(ceiling)))
 }
 
 fn shown_level(concentration: Fraction, ceiling: Amount) -> Integer {
+  claim result.value() == figure(concentration.ratio(), ceiling)
+
   // Rounding never moves a concentration to the other side of the ceiling.
   claim (result.value() > ceiling.units) == concentration.is_above(ceiling.units)
 
@@ -39,18 +47,13 @@ fn shown_level(concentration: Fraction, ceiling: Amount) -> Integer {
     steps.value(),
     ceiling.units,
   )
+  proof rounds_to_figure(concentration.ratio(), ceiling, steps.value())
   steps.mul_int(step)
-}
-
-proof fn rounding_up_keeps_side(top: Int, bottom: Int, step: Int, steps: Int, limit: Int) {
-  require bottom > 0, step > 0, limit % step == 0
-  require 0 <= steps * (bottom * step) - top < bottom * step
-  claim (steps * step > limit) == (top > limit * bottom)
 }
 
 // Returns the value, in millionths, of the last digit that's shown beside this ceiling.
 fn last_place(ceiling: Amount) -> Positive {
-  claim ceiling.units % result == 0
+  claim ceiling.units % result == 0 and result == last_digit(ceiling)
 
   for step in [hundredth, 1000, 100, 10] {
     if ceiling.units % step == 0 { return step }

@@ -1,6 +1,7 @@
 // Exact fractions. A water change leaves a share of the nitrate, so no fixed number of decimal
 // places is enough, and a rounding error could decide which side of the ceiling a peak is on.
 import big { Integer }
+import ./model { Ratio }
 
 pub type Positive = Int where it > 0
 
@@ -10,6 +11,8 @@ pub data Fraction { numerator: Integer, denominator: Integer } where denominator
 pub spec fn Fraction.top(self) -> Int { @numerator.value() }
 
 pub spec fn Fraction.bottom(self) -> Int { @denominator.value() }
+
+pub spec fn Fraction.ratio(self) -> Ratio { Ratio { top: @top(), bottom: @bottom() } }
 
 // Returns `a * b`, which may be too large for an Int.
 pub fn product(a: Int, b: Int) -> Integer {
@@ -48,6 +51,8 @@ pub fn Fraction.is_above(self, number: Int) -> Bool {
 }
 
 pub fn Fraction.exceeds(self, other: Fraction) -> Bool {
+  claim result == @ratio().is_higher(other.ratio())
+
   @numerator.mul(other.denominator).compare(other.numerator.mul(@denominator)) > 0
 }
 

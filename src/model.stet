@@ -59,3 +59,49 @@ pub spec fn holds_forever(routine: Routine, ceiling: Amount, liters: Int) -> Boo
     }
   }
 }
+
+// An exact amount or concentration of nitrate. Its bottom is positive.
+pub spec data Ratio { top: Int, bottom: Int }
+
+pub spec fn Ratio.is_higher(self, other: Ratio) -> Bool {
+  @top * other.bottom > other.top * @bottom
+}
+
+// The nitrate in the full tank at this concentration.
+pub spec fn tankful(routine: Routine, concentration: Amount) -> Ratio {
+  Ratio { top: concentration.units * routine.volume.units, bottom: 1 }
+}
+
+// The concentration on this day of a cycle that starts with this much nitrate.
+pub spec fn level_from(routine: Routine, start: Ratio, day: Int) -> Ratio {
+  Ratio {
+    top: start.top + produced(routine, day) * start.bottom,
+    bottom: start.bottom * water_on(routine, day),
+  }
+}
+
+// Whether some evening of that cycle is exactly at `peak`, and none is higher.
+pub spec fn is_peak(routine: Routine, start: Ratio, peak: Ratio) -> Bool {
+  (any day in 1..=routine.change_every { not peak.is_higher(level_from(routine, start, day)) })
+    and every day in 1..=routine.change_every {
+      not level_from(routine, start, day).is_higher(peak)
+    }
+}
+
+// The value of a printed concentration's last digit. It has two decimal places, or as many as the
+// ceiling has.
+pub spec fn last_digit(ceiling: Amount) -> Int {
+  claim result >= 1
+
+  if ceiling.units % 10 != 0 { return 1 }
+  if ceiling.units % 100 != 0 { return 10 }
+  if ceiling.units % 1000 != 0 { return 100 }
+  if ceiling.units % 10_000 != 0 { 1000 } else { 10_000 }
+}
+
+// The figure that a concentration is printed as, which is rounded up.
+pub spec fn figure(level: Ratio, ceiling: Amount) -> Int {
+  if level.bottom <= 0 { return 0 }
+
+  level.top.ceil_div(level.bottom * last_digit(ceiling)) * last_digit(ceiling)
+}

@@ -1,6 +1,12 @@
 // Tells the keeper what to change, or why no change will do.
-import ./cycle { first_day_above, long_run_peak, peak_from }
-import ./figures { every_so_many, figure_below, level, plain }
+part proofs/verdict
+
+import ./cycle {
+  first_day_above, first_level, has_water, is_above_by, no_higher_in_turn, peak_decides,
+  long_run_peak, peak_from,
+}
+import ./figures { every_so_many, figure_below, level, plain, reaches_figure }
+import ./model { Ratio, figure, is_peak, last_digit, tankful }
 import ./plan { Obstacle, Plan, is_enough }
 import ./routine { Amount, Count, Routine }
 
@@ -64,7 +70,17 @@ fn explanation(routine: Routine, ceiling: Amount, obstacle: Obstacle) -> List<Te
 // Returns the first day on which the table shows the first cycle's peak. A later day may tie with
 // it, or be higher by less than the table's last digit.
 fn peak_day(routine: Routine, ceiling: Amount) -> Count {
-  first_day_above(routine, figure_below(peak_from(routine, routine.nitrate), ceiling))
+  claim result <= routine.change_every
+  claim figure(first_level(routine, result), ceiling)
+    == figure(peak_from(routine, routine.nitrate).ratio(), ceiling)
+  claim every day in 1..result {
+    figure(first_level(routine, day), ceiling) < figure(first_level(routine, result), ceiling)
+  }
+
+  peak = peak_from(routine, routine.nitrate)
+  limit = figure_below(peak, ceiling)
+  proof shows_peak_above(routine, ceiling, peak.ratio(), limit.ratio())
+  first_day_above(routine, limit)
 }
 
 // Says where a change of this size leads.

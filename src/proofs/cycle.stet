@@ -27,3 +27,89 @@ proof fn remainders_rise(days: Int, interval: Int, day: Int) {
   require 1 <= interval <= days, days - days % interval < day <= days
   claim (day - 1) % interval <= (days - 1) % interval
 }
+
+pub proof fn has_water(routine: Routine, day: Int) {
+  claim 1 <= water_on(routine, day) <= routine.volume.units
+}
+
+// The higher of the two peak evenings is the cycle's peak.
+proof fn peaks_on_a_peak_evening(routine: Routine, start: Ratio, first: Ratio, second: Ratio) {
+  require start.top >= 0, start.bottom > 0
+  require first == level_from(routine, start, last_scheduled_top_off(routine))
+  require second == level_from(routine, start, routine.change_every)
+  claim is_peak(routine, start, if second.is_higher(first) { second } else { first })
+
+  days = routine.change_every
+  scheduled = last_scheduled_top_off(routine)
+  highest = if second.is_higher(first) { second } else { first }
+  day_before_multiple(days, routine.top_off_every)
+  has_water(routine, scheduled)
+  has_water(routine, days)
+  prove every day in 1..=days { not level_from(routine, start, day).is_higher(highest) } by {
+    later = if day <= scheduled { scheduled } else { days }
+    if day > scheduled { remainders_rise(days, routine.top_off_every, day) }
+    has_water(routine, day)
+    less_water_is_no_lower(routine, start, day, later)
+    no_higher_in_turn(level_from(routine, start, day), level_from(routine, start, later), highest)
+  }
+}
+
+proof fn less_water_is_no_lower(routine: Routine, start: Ratio, day: Int, later: Int) {
+  require start.top >= 0, start.bottom > 0, 0 <= day <= later
+  require 0 < water_on(routine, later) <= water_on(routine, day)
+  claim not level_from(routine, start, day).is_higher(level_from(routine, start, later))
+
+  early = level_from(routine, start, day)
+  late = level_from(routine, start, later)
+  mul_monotonic(day, later, routine.production.units * 1_000_000)
+  mul_monotonic(produced(routine, day), produced(routine, later), start.bottom)
+  mul_monotonic(water_on(routine, later), water_on(routine, day), start.bottom)
+  more_over_less(early, late)
+}
+
+// This is a lemma of its own, since the prover is far quicker without the tank's terms.
+proof fn more_over_less(low: Ratio, high: Ratio) {
+  require 0 <= low.top <= high.top, 0 < high.bottom <= low.bottom
+  claim not low.is_higher(high)
+}
+
+pub proof fn no_higher_in_turn(low: Ratio, middle: Ratio, high: Ratio) {
+  require low.bottom > 0, middle.bottom > 0, high.bottom > 0
+  require not low.is_higher(middle), not middle.is_higher(high)
+  claim not low.is_higher(high)
+}
+
+// A cycle's peak is above a limit just when one of its evenings is.
+pub proof fn peak_decides(routine: Routine, start: Ratio, highest: Ratio, limit: Ratio) {
+  require start.bottom > 0, highest.bottom > 0, limit.bottom > 0, is_peak(routine, start, highest)
+  claim highest.is_higher(limit)
+    == any day in 1..=routine.change_every { level_from(routine, start, day).is_higher(limit) }
+
+  prove every day in 1..=routine.change_every {
+    level = level_from(routine, start, day)
+    (highest.is_higher(limit) or not level.is_higher(limit))
+      and (highest.is_higher(level) or level.is_higher(limit) or not highest.is_higher(limit))
+  } by {
+    level = level_from(routine, start, day)
+    has_water(routine, day)
+    if not highest.is_higher(limit) { no_higher_in_turn(level, highest, limit) }
+    if not highest.is_higher(level) and not level.is_higher(limit) {
+      no_higher_in_turn(highest, level, limit)
+    }
+  }
+}
+
+// Cutting a cycle short changes none of the evenings that are left.
+proof fn peak_so_far_decides(routine: Routine, short: Routine, highest: Ratio, limit: Ratio) {
+  require short.volume == routine.volume, short.nitrate == routine.nitrate
+  require short.production == routine.production, short.evaporation == routine.evaporation
+  require short.top_off_every == min(routine.top_off_every, short.change_every)
+  require highest.bottom > 0,
+    limit.bottom > 0,
+    is_peak(short, tankful(short, short.nitrate), highest)
+  claim highest.is_higher(limit) == is_above_by(routine, limit, short.change_every)
+
+  peak_decides(short, tankful(short, short.nitrate), highest, limit)
+  prove every day in 1..=short.change_every { water_on(short, day) == water_on(routine, day) }
+  prove every day in 1..=short.change_every { first_level(short, day) == first_level(routine, day) }
+}
