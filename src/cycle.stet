@@ -1,10 +1,13 @@
 // What happens within one cycle, worked out without going through its days.
 // Amounts of nitrate are in femtograms, as in a Tank.
-part proofs/cycle
+part proofs/cycle, proofs/long_run
 
 import big { Integer }
 import ./fraction { Fraction, Positive, product }
-import ./model { Ratio, is_peak, level_from, produced, tankful, water_on }
+import ./model {
+  Ratio, Unlimited, fits, is_peak, level_from, nitrate_at_start, passes, produced,
+  rises_without_limit, scale, settles_at, start_of, stays_near, tankful, water_on,
+}
 import ./routine { Amount, Count, Routine, million }
 
 // The most nitrate that a cycle can start with, and be at or below the ceiling on this day.
@@ -81,19 +84,52 @@ pub fn peak_from(routine: Routine, concentration: Amount) -> Fraction {
   peak(routine, Fraction.whole(full_tank_at(routine, concentration)))
 }
 
+// The start that a cycle and its change lead back to. With no change, there's one only if nothing
+// is made.
+pub spec fn steady_start(routine: Routine, liters: Int) -> Ratio {
+  if liters == 0 { return tankful(routine, routine.nitrate) }
+
+  changed = liters * 1_000_000
+  carried_over = produced(routine, routine.change_every) * (routine.volume.units - changed)
+  Ratio {
+    top: carried_over + routine.replacement.units * routine.volume.units * changed,
+    bottom: changed,
+  }
+}
+
 // Returns the peak that the cycles approach, or none if nitrate rises without limit.
 pub fn long_run_peak(routine: Routine, liters: Size) -> Fraction? {
   require liters <= routine.largest_change()
 
-  if liters == 0 {
-    return if routine.production == 0 { peak_from(routine, routine.nitrate) } else { none }
+  claim match result {
+    some(settled) => settles_at(routine, liters, settled.ratio())
+    none => rises_without_limit(routine, liters)
   }
 
-  // This is the start that a cycle and its change lead back to.
-  changed = liters * million
-  made = Fraction.whole(made_in(routine, routine.change_every))
-  carried_over = made.times(routine.volume.units - changed).over(changed)
-  peak(routine, carried_over.plus(full_tank_at(routine, routine.replacement)))
+  claim (result is none) == (liters == 0 and routine.production > 0)
+  claim if result is some(settled) {
+    is_peak(routine, steady_start(routine, liters), settled.ratio())
+  }
+
+  if liters == 0 and routine.production > 0 {
+    proof piles_up(routine)
+    return none
+  }
+
+  start = if liters == 0 {
+    Fraction.whole(full_tank_at(routine, routine.nitrate))
+  } else {
+    // This is the start that a cycle and its change lead back to.
+    changed = liters * million
+    made = Fraction.whole(made_in(routine, routine.change_every))
+    carried_over = made.times(routine.volume.units - changed).over(changed)
+    carried_over.plus(full_tank_at(routine, routine.replacement))
+  }
+
+  prove start.ratio() == steady_start(routine, liters)
+  settled = peak(routine, start)
+  proof settles(routine, liters, settled.ratio())
+  settled
 }
 
 fn peak(routine: Routine, start: Fraction) -> Fraction {

@@ -88,6 +88,51 @@ pub spec fn is_peak(routine: Routine, start: Ratio, peak: Ratio) -> Bool {
     }
 }
 
+pub spec fn start_of(routine: Routine, liters: Int, cycle: Int) -> Ratio {
+  Ratio { top: nitrate_at_start(routine, liters, cycle), bottom: scale(routine, cycle) }
+}
+
+// Whether any evening of a cycle that starts with this much nitrate is above `limit`.
+pub spec fn passes(routine: Routine, start: Ratio, limit: Ratio) -> Bool {
+  any day in 1..=routine.change_every { level_from(routine, start, day).is_higher(limit) }
+}
+
+// Returns this number plus `count / parts`.
+pub spec fn Ratio.moved(self, count: Int, parts: Int) -> Ratio {
+  Ratio { top: @top * parts + count * @bottom, bottom: @bottom * parts }
+}
+
+pub spec data Unlimited { value: Int }
+
+// Whether every cycle from `first` on peaks within `1 / parts` of `peak`.
+pub spec fn stays_near(routine: Routine, liters: Int, peak: Ratio, parts: Int, first: Int) -> Bool {
+  every cycle: Unlimited {
+    if cycle.value >= first {
+      start = start_of(routine, liters, cycle.value)
+      passes(routine, start, peak.moved(-1, parts))
+        and not passes(routine, start, peak.moved(1, parts))
+    }
+  }
+}
+
+// Whether the cycles' peaks come as near to `peak` as you like, and stay there.
+pub spec fn settles_at(routine: Routine, liters: Int, peak: Ratio) -> Bool {
+  every parts: Unlimited {
+    if parts.value >= 1 {
+      any first: Unlimited { stays_near(routine, liters, peak, parts.value, first.value) }
+    }
+  }
+}
+
+// Whether the nitrate passes any amount that you name.
+pub spec fn rises_without_limit(routine: Routine, liters: Int) -> Bool {
+  every amount: Unlimited {
+    any cycle: Unlimited {
+      nitrate_at_start(routine, liters, cycle.value) > amount.value * scale(routine, cycle.value)
+    }
+  }
+}
+
 // The value of a printed concentration's last digit. It has two decimal places, or as many as the
 // ceiling has.
 pub spec fn last_digit(ceiling: Amount) -> Int {

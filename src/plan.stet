@@ -9,8 +9,12 @@ part proofs/plan
 import big { Integer }
 import ./cycle {
   allowance, full_tank_at, last_scheduled_top_off, least_room, made_in, no_day_is_tighter, room_on,
+  peak_decides, steady_start,
 }
-import ./model { When, fits, holds_forever, is_over, nitrate_at_start, produced, scale, water_on }
+import ./model {
+  Ratio, When, fits, is_peak, level_from, passes, holds_forever, is_over, nitrate_at_start,
+  produced, scale, water_on,
+}
 import ./routine { Amount, Routine, million }
 
 pub type Plan = change(liters: Size) | impossible(Obstacle)
@@ -99,6 +103,20 @@ pub fn is_enough(routine: Routine, ceiling: Amount, liters: Size) -> Bool {
   removed = excess(routine, ceiling).mul_int(liters * million)
   made = made_in(routine, routine.change_every).mul_int(routine.volume.units)
   is_safe_start(routine, ceiling, routine.nitrate) and removed.compare(made) >= 0
+}
+
+// The evidence never contradicts the advice: a change holds just when neither the first cycle nor
+// the long-run peak is over the ceiling.
+pub proof fn long_run_peak_agrees(routine: Routine, ceiling: Amount, liters: Int, peak: Ratio) {
+  require fits(routine, liters), liters > 0 or routine.production == 0
+  require peak.bottom > 0, is_peak(routine, steady_start(routine, liters), peak)
+  claim holds_forever(routine, ceiling, liters)
+    == (not overshoots_from(routine, ceiling, routine.nitrate)
+      and peak.top <= ceiling.units * peak.bottom)
+
+  decides_the_future(routine, ceiling, liters)
+  decides_one_cycle(routine, ceiling, routine.nitrate)
+  peak_needs_room(routine, ceiling, steady_start(routine, liters), peak)
 }
 
 // Returns true if a cycle that starts at this concentration stays at or below the ceiling.

@@ -82,8 +82,7 @@ pub proof fn no_higher_in_turn(low: Ratio, middle: Ratio, high: Ratio) {
 // A cycle's peak is above a limit just when one of its evenings is.
 pub proof fn peak_decides(routine: Routine, start: Ratio, highest: Ratio, limit: Ratio) {
   require start.bottom > 0, highest.bottom > 0, limit.bottom > 0, is_peak(routine, start, highest)
-  claim highest.is_higher(limit)
-    == any day in 1..=routine.change_every { level_from(routine, start, day).is_higher(limit) }
+  claim highest.is_higher(limit) == passes(routine, start, limit)
 
   prove every day in 1..=routine.change_every {
     level = level_from(routine, start, day)

@@ -66,6 +66,28 @@ proof fn decides_one_cycle(routine: Routine, ceiling: Amount, concentration: Amo
   }
 }
 
+proof fn peak_needs_room(routine: Routine, ceiling: Amount, start: Ratio, peak: Ratio) {
+  require start.bottom > 0, peak.bottom > 0, is_peak(routine, start, peak)
+  claim (peak.top > ceiling.units * peak.bottom)
+    == (start.top > least_room(routine, ceiling) * start.bottom)
+
+  limit = Ratio { top: ceiling.units, bottom: 1 }
+  peak_decides(routine, start, peak, limit)
+  prove every day in 1..=routine.change_every {
+    level_from(routine, start, day).is_higher(limit)
+        == (start.top > room_on(routine, ceiling, day) * start.bottom)
+      and room_on(routine, ceiling, day) * start.bottom
+        >= least_room(routine, ceiling) * start.bottom
+  } by {
+    no_day_is_tighter(routine, ceiling, day)
+  }
+
+  prove if start.top > least_room(routine, ceiling) * start.bottom {
+    level_from(routine, start, last_scheduled_top_off(routine)).is_higher(limit)
+      or level_from(routine, start, routine.change_every).is_higher(limit)
+  }
+}
+
 proof fn rounds_to_least(made: Int, excess: Int, volume: Int, needed: Int) {
   require 0 < made <= excess, volume > 0
   require 0 <= needed * (excess * 1_000_000) - made * volume < excess * 1_000_000
