@@ -3,7 +3,7 @@ part proofs/figures
 
 import big { Integer }
 import ./fraction { Fraction, Positive }
-import ./model { Ratio, figure, last_digit }
+import ./model { Ratio, figure, last_digit, nearest_hundredth, places, reads_as }
 import ./routine { Amount, Measure, million }
 
 const hundredth = million / 100
@@ -15,13 +15,29 @@ pub fn every_so_many(days: Int) -> Text {
   if days == 1 { "every day" } else { "every {days} days" }
 }
 
-pub fn liters(water: Measure) -> Text { two_places(Fraction.whole(Integer.from_int(water.units))) }
+pub fn liters(water: Amount) -> Text {
+  claim reads_as(result, nearest_hundredth(water.units, 1), hundredth)
 
-pub fn milligrams(femtograms: Fraction) -> Text { two_places(femtograms.over(million)) }
+  two_places(Fraction.whole(Integer.from_int(water.units)))
+}
+
+pub fn milligrams(femtograms: Fraction) -> Text {
+  proved require femtograms.top() >= 0
+  claim reads_as(
+    result,
+    nearest_hundredth(femtograms.top(), femtograms.bottom() * million),
+    hundredth,
+  )
+
+  two_places(femtograms.over(million))
+}
 
 // Writes a concentration, rounded up to two places, or to as many as the ceiling has.
 pub fn level(concentration: Fraction, ceiling: Amount) -> Text {
-  decimal_text(shown_level(concentration, ceiling), last_place(ceiling))
+  proved require concentration.top() >= 0
+  claim reads_as(result, figure(concentration.ratio(), ceiling), last_digit(ceiling))
+
+  decimal_text(shown_steps(concentration, ceiling), last_place(ceiling))
 }
 
 // Returns the highest concentration that `level` writes as a lower figure than this one.
@@ -29,14 +45,17 @@ pub fn figure_below(concentration: Fraction, ceiling: Amount) -> Fraction {
   claim result.top() == figure(concentration.ratio(), ceiling) - last_digit(ceiling)
   claim result.bottom() == 1
 
-  Fraction.whole(shown_level(concentration, ceiling).sub_int(last_place(ceiling)))
+  Fraction.whole(shown_steps(concentration, ceiling).sub_int(1).mul_int(last_place(ceiling)))
 }
 
-fn shown_level(concentration: Fraction, ceiling: Amount) -> Integer {
-  claim result.value() == figure(concentration.ratio(), ceiling)
+// Returns the concentration as a count of the last digit that's shown.
+fn shown_steps(concentration: Fraction, ceiling: Amount) -> Integer {
+  claim result.value() * last_digit(ceiling) == figure(concentration.ratio(), ceiling)
+  claim concentration.top() < 0 or result.value() >= 0
 
   // Rounding never moves a concentration to the other side of the ceiling.
-  claim (result.value() > ceiling.units) == concentration.is_above(ceiling.units)
+  claim (result.value() * last_digit(ceiling) > ceiling.units)
+    == concentration.is_above(ceiling.units)
 
   step = last_place(ceiling)
   steps = concentration.over(step).rounded(:ceiling)
@@ -48,7 +67,7 @@ fn shown_level(concentration: Fraction, ceiling: Amount) -> Integer {
     ceiling.units,
   )
   proof rounds_to_figure(concentration.ratio(), ceiling, steps.value())
-  steps.mul_int(step)
+  steps
 }
 
 // Returns the value, in millionths, of the last digit that's shown beside this ceiling.
@@ -63,13 +82,25 @@ fn last_place(ceiling: Amount) -> Positive {
 }
 
 fn two_places(millionths: Fraction) -> Text {
-  decimal_text(millionths.over(hundredth).rounded(:half_up).mul_int(hundredth), hundredth)
+  proved require millionths.top() >= 0
+  claim reads_as(result, nearest_hundredth(millionths.top(), millionths.bottom()), hundredth)
+
+  hundredths = millionths.over(hundredth).rounded(:half_up)
+  proof rounds_to_nearest(millionths.top(), millionths.bottom(), hundredths.value())
+  decimal_text(hundredths, hundredth)
 }
 
-// Writes a multiple of `step`, which is a power of ten, down to that step's digit.
-fn decimal_text(millionths: Integer, step: Positive) -> Text {
-  digits = millionths.decimal().pad_start(7, '0')
-  point = digits.size - 6
-  unused_places = "{step}".size - 1
-  "{digits[..point]}.{digits[point..digits.size - unused_places]}"
+// Writes a number of steps, each of which is worth `step` millionths.
+fn decimal_text(steps: Integer, step: Positive) -> Text {
+  proved require steps.value() >= 0 and step is 1 | 10 | 100 | 1000 | 10_000
+  claim reads_as(result, steps.value() * step, step)
+
+  decimals = 7 - "{step}".size
+  prove decimals == places(step)
+  digits = steps.decimal().pad_start(decimals + 1, '0')
+  proof padding_keeps_value(steps.value(), decimals + 1, digits)
+  point = digits.size - decimals
+  text = "{digits[..point]}.{digits[point..]}"
+  proof point_keeps_digits(digits, step, text)
+  text
 }

@@ -150,3 +150,31 @@ pub spec fn figure(level: Ratio, ceiling: Amount) -> Int {
 
   level.top.ceil_div(level.bottom * last_digit(ceiling)) * last_digit(ceiling)
 }
+
+// Whether the text is digits with a point among them, and reads as this many millionths. Its last
+// digit is worth `last` millionths.
+pub spec fn reads_as(text: [u8], millionths: Int, last: Int) -> Bool {
+  point = text.size - places(last) - 1
+  point >= 1
+    and (every at in 0..text.size {
+      if at == point { text[at] == '.' } else { '0' <= text[at] <= '9' }
+    })
+    and value_of_digits(text[..point] + text[point + 1..], 10) * last == millionths
+}
+
+pub spec fn places(last: Int) -> Int {
+  claim 2 <= result <= 6
+
+  match last {
+    10_000 => 2
+    1000 => 3
+    100 => 4
+    10 => 5
+    else => 6
+  }
+}
+
+// The hundredth that's nearest to this many millionths, in millionths. A half goes up.
+pub spec fn nearest_hundredth(top: Int, bottom: Int) -> Int {
+  if bottom <= 0 { 0 } else { (top + 5000 * bottom) / (10_000 * bottom) * 10_000 }
+}

@@ -6,6 +6,7 @@ import ./routine { Amount, Volume, million }
 // without touching it. The amount is in femtograms, which are nanograms per liter times
 // microliters.
 pub type Tank { pub readonly water: Volume, pub readonly nitrate: Fraction }
+  claim @nitrate.top() >= 0
 
 pub fn Tank.new(water: Volume, concentration: Amount) -> Tank {
   Tank { water, nitrate: Fraction.whole(product(concentration.units, water.units)) }

@@ -37,3 +37,40 @@ proof fn reaches_steps(top: Int, bottom: Int, step: Int, steps: Int, other: Int)
   require bottom > 0, step > 0, 0 <= steps * (bottom * step) - top < bottom * step
   claim (steps * step >= other * step) == (top > (other * step - step) * bottom)
 }
+
+proof fn rounds_to_nearest(top: Int, bottom: Int, hundredths: Int) {
+  require top >= 0, bottom > 0
+  require -bottom * 10_000 < 2 * (hundredths * (bottom * 10_000) - top) <= bottom * 10_000
+  claim hundredths >= 0 and hundredths * 10_000 == nearest_hundredth(top, bottom)
+}
+
+proof fn padding_keeps_value(number: Int, width: Int, digits: [u8]) {
+  require number >= 0, digits == signed_decimal(number).pad_start(width, '0')
+  claim every digit in digits { '0' <= digit <= '9' }
+  claim value_of_digits(digits, 10) == number
+
+  decimal_back(number)
+  zeros_add_nothing(width - decimal(number).char_count(), decimal(number))
+}
+
+proof fn zeros_add_nothing(zeros: Int, digits: [u8]) {
+  claim value_of_digits(repeated_byte('0', zeros) + digits, 10) == value_of_digits(digits, 10)
+  decreases (digits.size, max(zeros, 0))
+
+  if digits.size > 0 {
+    zeros_add_nothing(zeros, digits[..digits.size - 1])
+  } else if zeros > 0 {
+    zeros_add_nothing(zeros - 1, digits)
+    prove repeated_byte('0', zeros)[..zeros - 1] == repeated_byte('0', zeros - 1)
+  }
+}
+
+proof fn point_keeps_digits(digits: [u8], step: Int, text: [u8]) {
+  require digits.size > places(step), every digit in digits { '0' <= digit <= '9' }
+  require text
+    == digits[..digits.size - places(step)] + ['.'] + digits[digits.size - places(step)..]
+  claim reads_as(text, value_of_digits(digits, 10) * step, step)
+
+  point = digits.size - places(step)
+  prove text[..point] + text[point + 1..] == digits
+}
