@@ -1,7 +1,10 @@
 // Writes the summary of the routine, and the daily table.
+part proofs/report
+
 import ./figures { every_so_many, plain }
 import ./forecast { Day }
 import ./routine { Amount, Routine }
+import ./tank { Tank }
 
 // Says what the forecast assumes, with units, so that a mistaken option gets noticed.
 pub fn summary(routine: Routine, ceiling: Amount) -> Text {
@@ -23,6 +26,9 @@ pub fn summary(routine: Routine, ceiling: Amount) -> Text {
 }
 
 pub fn table_heading(liters: Size) -> Text {
+  claim liters == 0 or result.starts_with("Forecast with {liters} L changes,")
+  claim liters > 0 or result.starts_with("Forecast with no water changes,")
+
   title = if liters == 0 { "no water changes" } else { "{liters} L changes" }
   """
     Forecast with {title}, at the end of each day:
@@ -31,19 +37,52 @@ pub fn table_heading(liters: Size) -> Text {
 }
 
 pub fn table_row(number: Int, day: Day, liters: Size, ceiling: Amount) -> Text {
-  evening = day.evening
-  concentration = evening.concentration()
-  numbers = columns(
+  // The row begins with the evening's figures, and they're marked just when it's over the ceiling.
+  claim result.starts_with(readings(number, day.evening, ceiling))
+  claim appears_at(result, " OVER", readings(number, day.evening, ceiling).size)
+    == day.evening.concentration().is_above(ceiling.units)
+
+  is_over = day.evening.concentration().is_above(ceiling.units)
+  marked_row(readings(number, day.evening, ceiling), is_over, jobs(day, liters, ceiling))
+}
+
+fn marked_row(numbers: Str, is_over: Bool, done: Str) -> Text {
+  proved require ends_in_word(numbers)
+  claim result.starts_with(numbers) and appears_at(result, " OVER", numbers.size) == is_over
+
+  warning = if is_over { "OVER" } else { "    " }
+  row = "{numbers} {warning}  {done}"
+  prove row[numbers.size - 1] == numbers[numbers.size - 1]
+  prove row[numbers.size + 4] == if is_over { 'R' } else { ' ' }
+  row.trim_end()
+}
+
+fn readings(number: Int, evening: Tank, ceiling: Amount) -> Text {
+  claim ends_in_word(result)
+  claim result.word_list() == [
+    signed_decimal(number),
+    figures.liters(evening.water).bytes,
+    figures.milligrams(evening.nitrate).bytes,
+    figures.level(evening.concentration(), ceiling).bytes,
+  ]
+
+  columns(
     "{number}",
     figures.liters(evening.water),
     figures.milligrams(evening.nitrate),
-    figures.level(concentration, ceiling),
+    figures.level(evening.concentration(), ceiling),
   )
-  warning = if concentration.is_above(ceiling.units) { "OVER" } else { "    " }
-  "{numbers} {warning}  {jobs(day, liters, ceiling)}".trim_end()
 }
 
 fn columns(day: Str, water: Str, nitrate: Str, level: Str) -> Text {
+  // However wide a figure is, it never runs into the next one.
+  claim if is_word(day) and is_word(water) and is_word(nitrate) and is_word(level) {
+    result.word_list() == [day.bytes, water.bytes, nitrate.bytes, level.bytes]
+      and ends_in_word(result)
+  } by {
+    columns_stay_apart(day, water, nitrate, level, result)
+  }
+
   "{day.pad_start(5)} {water.pad_start(9)} {nitrate.pad_start(11)} {level.pad_start(8)}"
 }
 
