@@ -24,6 +24,13 @@ spec fn has_nitrate_of(tank: Tank, routine: Routine, liters: Int, cycle: Int, da
     and tank.nitrate.bottom() == scale(routine, cycle)
 }
 
+// Whether the tank is the model's on this evening, counting from 1 through all the cycles.
+pub spec fn is_evening_number(tank: Tank, routine: Routine, liters: Int, number: Int) -> Bool {
+  day = (number - 1) % routine.change_every + 1
+  has_nitrate_of(tank, routine, liters, (number - 1) / routine.change_every, day)
+    and tank.water.units == water_on(routine, day)
+}
+
 pub fn Forecast.new(routine: Routine, liters: Size) -> Forecast {
   require liters <= routine.largest_change()
 
