@@ -6,12 +6,18 @@ import ./cycle {
   long_run_peak, peak_from,
 }
 import ./figures { every_so_many, figure_below, level, plain, reaches_figure }
-import ./model { Ratio, figure, is_peak, last_digit, tankful }
+import ./model { Ratio, figure, holds_forever, is_peak, last_digit, tankful }
 import ./plan { Obstacle, Plan, is_enough }
 import ./routine { Amount, Count, Routine }
 
 // `chosen` is a change that the keeper asked about.
 pub fn verdict(routine: Routine, ceiling: Amount, plan: Plan, chosen: Size?) -> Text {
+  claim match plan {
+    :change(0) => result.starts_with("No water change is needed ")
+    :change(liters) => result.starts_with("Change {liters} L ")
+    :impossible(_) => result.starts_with("No water change can ")
+  }
+
   goal = "nitrate at or below {plain(ceiling)} mg/L"
   var lines = List<Text>(), compared = List<Size>()
   match plan {
@@ -40,6 +46,16 @@ pub fn verdict(routine: Routine, ceiling: Amount, plan: Plan, chosen: Size?) -> 
 
 // Returns the reason, and then what the keeper could do about it.
 fn explanation(routine: Routine, ceiling: Amount, obstacle: Obstacle) -> List<Text> {
+  claim if obstacle is :first_change_too_late {
+    quoted = level(peak_from(routine, routine.nitrate), ceiling)
+    result[0].starts_with("It reaches {quoted} mg/L on day {peak_day(routine, ceiling)},")
+  }
+
+  claim if obstacle is :replacement_too_high {
+    quoted = level(peak_from(routine, routine.replacement), ceiling)
+    result[0].ends_with(" reaches {quoted} mg/L in one cycle.")
+  }
+
   match obstacle {
     :starts_above => [
       "The tank starts at {plain(routine.nitrate)} mg/L, which is already above that.",
@@ -85,6 +101,17 @@ fn peak_day(routine: Routine, ceiling: Amount) -> Count {
 
 // Says where a change of this size leads.
 fn outlook(routine: Routine, ceiling: Amount, liters: Size) -> Text {
+  claim if holds_forever(routine, ceiling, liters) {
+    result.starts_with("{liters} L holds the ceiling.")
+  } else {
+    result.starts_with("{liters} L goes over.")
+  }
+
+  claim match long_run_peak(routine, liters) {
+    some(peak) => result.ends_with(" peaks at {level(peak, ceiling)} mg/L.")
+    none => result.ends_with(" rises without limit.")
+  }
+
   outcome = if is_enough(routine, ceiling, liters) { "holds the ceiling" } else { "goes over" }
   trend = match long_run_peak(routine, liters) {
     some(peak) => "In the long run, each cycle peaks at {level(peak, ceiling)} mg/L."
