@@ -57,7 +57,7 @@ pub fn Fraction.exceeds(self, other: Fraction) -> Bool {
 }
 
 pub fn Fraction.rounded(self, rounding: Round) -> Integer {
-  @numerator.div_rounded(@denominator, rounding) else panic("a denominator is never 0")
+  @numerator.div_rounded(@denominator, rounding) else never
 }
 
 test "a fraction loses nothing" {

@@ -1,5 +1,7 @@
 // The command: it reads the options, and prints the forecast and the verdict. It exits with 0 if
 // some change holds the ceiling, with 1 if none does, and with 2 for a bad option.
+must only panic explicitly
+
 import cli
 import ./forecast { Forecast, is_evening_number }
 import ./model { fits, holds_forever }
@@ -103,6 +105,8 @@ fn change_to_show(routine: Routine, plan: Plan, chosen: Size?) -> Size {
 }
 
 fn print_forecast(routine: Routine, liters: Size, cycles: Count, ceiling: Amount) {
+  require liters <= routine.largest_change()
+
   // The table has a row for each of the model's evenings, in order, under the right heading.
   claim before report.table_heading(changed) { changed == liters }
   claim before report.table_row(number, day, changed, limit) {

@@ -87,9 +87,9 @@ fn liters_to_keep_up(routine: Routine, ceiling: Amount) -> Int {
   made = made_in(routine, routine.change_every)
   removable = excess(routine, ceiling)
   needed = made.mul_int(routine.volume.units).div_rounded(removable.mul_int(million), :ceiling)
-    else panic("the excess is at least what a cycle makes")
+    else never  // The excess is at least what a cycle makes.
   proof rounds_to_least(made.value(), removable.value(), routine.volume.units, needed.value())
-  needed.to_int() else panic("changing all the water is enough")
+  needed.to_int() else never  // Changing all the water is enough.
 }
 
 // Returns true if changes of this size keep nitrate at or below the ceiling forever.

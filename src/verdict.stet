@@ -12,6 +12,9 @@ import ./routine { Amount, Count, Routine }
 
 // `chosen` is a change that the keeper asked about.
 pub fn verdict(routine: Routine, ceiling: Amount, plan: Plan, chosen: Size?) -> Text {
+  require (chosen else 0) <= routine.largest_change()
+  require if plan is :change(liters) { liters <= routine.largest_change() }
+
   claim match plan {
     :change(0) => result.starts_with("No water change is needed ")
     :change(liters) => result.starts_with("Change {liters} L ")
@@ -101,6 +104,8 @@ fn peak_day(routine: Routine, ceiling: Amount) -> Count {
 
 // Says where a change of this size leads.
 fn outlook(routine: Routine, ceiling: Amount, liters: Size) -> Text {
+  require liters <= routine.largest_change()
+
   claim if holds_forever(routine, ceiling, liters) {
     result.starts_with("{liters} L holds the ceiling.")
   } else {
