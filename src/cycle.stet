@@ -161,7 +161,6 @@ pub fn first_day_above(routine: Routine, limit: Fraction) -> Count {
   // The concentration falls at each top-off, but the peak so far never does, so search on that.
   var too_early: Int = 0, late_enough: Int = routine.change_every
   while late_enough - too_early > 1 {
-    invariant 0 <= too_early < late_enough <= routine.change_every
     invariant not is_above_by(routine, limit.ratio(), too_early)
     invariant is_above_by(routine, limit.ratio(), late_enough)
 

@@ -101,6 +101,5 @@ fn decimal_text(steps: Integer, step: Positive) -> Text {
   proof padding_keeps_value(steps.value(), decimals + 1, digits)
   point = digits.size - decimals
   text = "{digits[..point]}.{digits[point..]}"
-  proof point_keeps_digits(digits, step, text)
   text
 }

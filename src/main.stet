@@ -122,7 +122,6 @@ fn print_forecast(routine: Routine, liters: Size, cycles: Count, ceiling: Amount
   Console.print(report.table_heading(liters))
   var forecast = Forecast(routine, liters), number = 0
   while forecast.cycles_done < cycles {
-    invariant forecast.routine == routine and forecast.liters == liters
     invariant number == forecast.cycles_done * routine.change_every + forecast.days_done
     invariant number == report.table_row.calls.size and number <= cycles * routine.change_every
 

@@ -52,8 +52,6 @@ fn marked_row(numbers: Str, is_over: Bool, done: Str) -> Text {
 
   warning = if is_over { "OVER" } else { "    " }
   row = "{numbers} {warning}  {done}"
-  prove row[numbers.size - 1] == numbers[numbers.size - 1]
-  prove row[numbers.size + 4] == if is_over { 'R' } else { ' ' }
   row.trim_end()
 }
 

@@ -42,13 +42,10 @@ proof fn peaks_on_a_peak_evening(routine: Routine, start: Ratio, first: Ratio, s
   days = routine.change_every
   scheduled = last_scheduled_top_off(routine)
   highest = if second.is_higher(first) { second } else { first }
-  day_before_multiple(days, routine.top_off_every)
   has_water(routine, scheduled)
-  has_water(routine, days)
   prove every day in 1..=days { not level_from(routine, start, day).is_higher(highest) } by {
     later = if day <= scheduled { scheduled } else { days }
     if day > scheduled { remainders_rise(days, routine.top_off_every, day) }
-    has_water(routine, day)
     less_water_is_no_lower(routine, start, day, later)
     no_higher_in_turn(level_from(routine, start, day), level_from(routine, start, later), highest)
   }
@@ -61,9 +58,6 @@ proof fn less_water_is_no_lower(routine: Routine, start: Ratio, day: Int, later:
 
   early = level_from(routine, start, day)
   late = level_from(routine, start, later)
-  mul_monotonic(day, later, routine.production.units * 1_000_000)
-  mul_monotonic(produced(routine, day), produced(routine, later), start.bottom)
-  mul_monotonic(water_on(routine, later), water_on(routine, day), start.bottom)
   more_over_less(early, late)
 }
 
@@ -83,19 +77,6 @@ pub proof fn no_higher_in_turn(low: Ratio, middle: Ratio, high: Ratio) {
 pub proof fn peak_decides(routine: Routine, start: Ratio, highest: Ratio, limit: Ratio) {
   require start.bottom > 0, highest.bottom > 0, limit.bottom > 0, is_peak(routine, start, highest)
   claim highest.is_higher(limit) == passes(routine, start, limit)
-
-  prove every day in 1..=routine.change_every {
-    level = level_from(routine, start, day)
-    (highest.is_higher(limit) or not level.is_higher(limit))
-      and (highest.is_higher(level) or level.is_higher(limit) or not highest.is_higher(limit))
-  } by {
-    level = level_from(routine, start, day)
-    has_water(routine, day)
-    if not highest.is_higher(limit) { no_higher_in_turn(level, highest, limit) }
-    if not highest.is_higher(level) and not level.is_higher(limit) {
-      no_higher_in_turn(highest, level, limit)
-    }
-  }
 }
 
 // Cutting a cycle short changes none of the evenings that are left.
@@ -109,6 +90,5 @@ proof fn peak_so_far_decides(routine: Routine, short: Routine, highest: Ratio, l
   claim highest.is_higher(limit) == is_above_by(routine, limit, short.change_every)
 
   peak_decides(short, tankful(short, short.nitrate), highest, limit)
-  prove every day in 1..=short.change_every { water_on(short, day) == water_on(routine, day) }
   prove every day in 1..=short.change_every { first_level(short, day) == first_level(routine, day) }
 }

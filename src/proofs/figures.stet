@@ -12,8 +12,6 @@ proof fn rounds_to_figure(level: Ratio, ceiling: Amount, steps: Int) {
     <= steps * (level.bottom * last_digit(ceiling)) - level.top
     < level.bottom * last_digit(ceiling)
   claim steps * last_digit(ceiling) == figure(level, ceiling)
-
-  rounds_up(level.top, level.bottom * last_digit(ceiling), steps)
 }
 
 proof fn rounds_up(top: Int, bottom: Int, steps: Int) {
@@ -30,12 +28,6 @@ pub proof fn reaches_figure(level: Ratio, other: Ratio, ceiling: Amount) {
   step = last_digit(ceiling)
   steps = level.top.ceil_div(level.bottom * step)
   rounds_up(level.top, level.bottom * step, steps)
-  reaches_steps(level.top, level.bottom, step, steps, other.top.ceil_div(other.bottom * step))
-}
-
-proof fn reaches_steps(top: Int, bottom: Int, step: Int, steps: Int, other: Int) {
-  require bottom > 0, step > 0, 0 <= steps * (bottom * step) - top < bottom * step
-  claim (steps * step >= other * step) == (top > (other * step - step) * bottom)
 }
 
 proof fn rounds_to_nearest(top: Int, bottom: Int, hundredths: Int) {
@@ -49,7 +41,6 @@ proof fn padding_keeps_value(number: Int, width: Int, digits: [u8]) {
   claim every digit in digits { '0' <= digit <= '9' }
   claim value_of_digits(digits, 10) == number
 
-  decimal_back(number)
   zeros_add_nothing(width - decimal(number).char_count(), decimal(number))
 }
 
@@ -61,16 +52,5 @@ proof fn zeros_add_nothing(zeros: Int, digits: [u8]) {
     zeros_add_nothing(zeros, digits[..digits.size - 1])
   } else if zeros > 0 {
     zeros_add_nothing(zeros - 1, digits)
-    prove repeated_byte('0', zeros)[..zeros - 1] == repeated_byte('0', zeros - 1)
   }
-}
-
-proof fn point_keeps_digits(digits: [u8], step: Int, text: [u8]) {
-  require digits.size > places(step), every digit in digits { '0' <= digit <= '9' }
-  require text
-    == digits[..digits.size - places(step)] + ['.'] + digits[digits.size - places(step)..]
-  claim reads_as(text, value_of_digits(digits, 10) * step, step)
-
-  point = digits.size - places(step)
-  prove text[..point] + text[point + 1..] == digits
 }

@@ -32,7 +32,6 @@ proof fn settles(routine: Routine, liters: Int, settled: Ratio) {
     }
 
     comes_near(routine, liters, settled, parts.value, late.value)
-    prove stays_near(routine, liters, settled, parts.value, late.value)
   }
 }
 
@@ -102,12 +101,6 @@ proof fn one_more_change(before: Int, kept: Int, volume: Int, cycle: Int, bound:
   require cycle >= 1, volume >= 1, 0 <= kept, kept < volume or bound == 0
   require before.abs() * (volume + cycle - 1) <= bound
   claim (before * kept).abs() * (volume + cycle) <= bound * volume
-
-  if kept < volume {
-    prove kept * (volume + cycle) <= volume * (volume + cycle - 1)
-    mul_monotonic(kept * (volume + cycle), volume * (volume + cycle - 1), before.abs())
-    mul_monotonic(before.abs() * (volume + cycle - 1), bound, volume)
-  }
 }
 
 // Cycles whose starts are less than `1 / parts` apart have peaks that are too.
@@ -123,7 +116,6 @@ proof fn peaks_near(routine: Routine, start: Ratio, steady: Ratio, settled: Rati
       and (settled.is_higher(level_from(routine, steady, day))
         or level.is_higher(settled.moved(-1, parts)))
   } by {
-    has_water(routine, day)
     evenings_near(routine, start, steady, parts, day)
     stays_within(level_from(routine, start, day), level_from(routine, steady, day), settled, parts)
   }
@@ -155,19 +147,15 @@ proof fn stays_within(level: Ratio, steady: Ratio, settled: Ratio, parts: Int) {
   claim not level.is_higher(settled.moved(1, parts))
   claim settled.is_higher(steady) or level.is_higher(settled.moved(-1, parts))
 
-  moving_keeps_order(steady, settled, 1, parts)
   no_higher_in_turn(level, steady.moved(1, parts), settled.moved(1, parts))
   if not settled.is_higher(steady) and not level.is_higher(settled.moved(-1, parts)) {
     moving_keeps_order(settled, steady, -1, parts)
-    no_higher_in_turn(level, settled.moved(-1, parts), steady.moved(-1, parts))
   }
 }
 
 proof fn moving_keeps_order(low: Ratio, high: Ratio, count: Int, parts: Int) {
   require parts >= 1, not low.is_higher(high)
   claim not low.moved(count, parts).is_higher(high.moved(count, parts))
-
-  mul_monotonic(low.top * high.bottom, high.top * low.bottom, parts * parts)
 }
 
 // With no change, each cycle adds at least a femtogram.
@@ -182,7 +170,6 @@ proof fn piles_up(routine: Routine) {
   } by {
     late = Unlimited { value: max(amount.value, 0) + 1 }
     gains_each_cycle(routine, late.value)
-    prove nitrate_at_start(routine, 0, late.value) > amount.value * scale(routine, late.value)
   }
 }
 

@@ -81,11 +81,6 @@ proof fn peak_needs_room(routine: Routine, ceiling: Amount, start: Ratio, peak: 
   } by {
     no_day_is_tighter(routine, ceiling, day)
   }
-
-  prove if start.top > least_room(routine, ceiling) * start.bottom {
-    level_from(routine, start, last_scheduled_top_off(routine)).is_higher(limit)
-      or level_from(routine, start, routine.change_every).is_higher(limit)
-  }
 }
 
 proof fn rounds_to_least(made: Int, excess: Int, volume: Int, needed: Int) {

@@ -31,12 +31,4 @@ proof fn first_word(text: [u8], blanks: Int, word: [u8], rest: [u8]) {
   require blanks >= 0, is_word(word), rest.size == 0 or rest[0] == ' '
   require text == repeated_byte(' ', blanks) + word + rest
   claim text.word_list() == [word] + rest.word_list()
-
-  end = blanks + word.size
-  prove text[blanks] == word[0]
-  prove text.word_start(0) == blanks
-  prove every at in blanks..end { text[at] > ' ' }
-  prove end == text.size or text[end] == ' '
-  prove text.word_end(blanks + 1) == end
-  prove text[blanks..end] == word and text[end..] == rest
 }

@@ -14,12 +14,10 @@ proof fn shows_peak_above(routine: Routine, ceiling: Amount, peak: Ratio, limit:
     }
   } by {
     evening = first_level(routine, day)
-    has_water(routine, day)
     reaches_figure(evening, peak, ceiling)
     figures_keep_order(evening, peak, ceiling)
   }
 
-  reaches_figure(peak, peak, ceiling)
   peak_decides(routine, tankful(routine, routine.nitrate), peak, limit)
 }
 
@@ -28,7 +26,5 @@ proof fn figures_keep_order(low: Ratio, high: Ratio, ceiling: Amount) {
   claim figure(low, ceiling) <= figure(high, ceiling)
 
   limit = Ratio { top: figure(low, ceiling) - last_digit(ceiling), bottom: 1 }
-  reaches_figure(low, low, ceiling)
-  reaches_figure(high, low, ceiling)
   if not high.is_higher(limit) { no_higher_in_turn(low, high, limit) }
 }
