@@ -10,7 +10,8 @@
 2. The change that I'm told to make keeps nitrate at or below my ceiling on every day of every cycle, however long I keep it up.
 3. I'm never told to change more than I need: with one liter less, or any smaller change, nitrate goes over the ceiling sooner or later.
 4. I'm told that no change can do it only when that's so, and I'm given a true reason.
-5. The forecast is of the same tank that the advice is about, and rounding never makes a day look as if it's on the other side of the ceiling.
+5. The forecast is of the same tank that the advice is about, and rounding never makes a day look as if it's on the other side of the ceiling. A day is marked `OVER` just when it's above the ceiling.
+6. The peaks that I'm quoted are the ones that my tank reaches or approaches, and they never contradict the advice or the table.
 
 ## Other rules
 - A peak exactly at the ceiling holds it.
@@ -21,5 +22,5 @@
 - If the tank goes over before the first change, the first cycle's peak is quoted with the first day on which the table shows that figure. A later day may tie with it, or be higher by less than the last digit.
 - If no change can do it, the forecast shows the largest whole-liter change, unless `--change` names another.
 - `--change` doesn't affect the recommendation or the exit code.
-- Worked-out concentrations are rounded up, to two decimal places or as many as the ceiling has. The table's liters and milligrams are rounded to the nearest hundredth.
+- Worked-out concentrations are rounded up, to two decimal places or as many as the ceiling has. The table's liters and milligrams are rounded to the nearest hundredth, with a half going up.
 - If an option is repeated, its last value is used.

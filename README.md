@@ -55,9 +55,21 @@ All arithmetic is exact. These are proved for every tank that the program accept
 - Every smaller change, including one liter less, goes over the ceiling on some day.
 - The answer is that no change can do it only when no whole-liter change holds the ceiling, and the reason that's picked is true.
 - "Holds the ceiling" or "goes over" is decided correctly for any change that you ask about.
-- The forecast works out the model's water and nitrate for each day, with none skipped.
-- Rounding a concentration for display never moves it across the ceiling.
+- The plan and the table are about the tank and the ceiling in the parsed options. Once there's a plan, the exit code is 0 just when it has a change.
+- The table follows your `--change`, or else the recommended change, or else the largest.
+- The table has a row for each day, with none skipped, and that row's digits read as the model's water, nitrate and concentration, rounded as NOTES.md says.
+- Rounding a concentration never moves it across the ceiling, and a row is marked `OVER` just when that day is above it.
+- The peak quoted for the first cycle, or for a tank of replacement water, is that cycle's highest concentration. The first cycle's is quoted with the first day whose figure is that high.
+- The long-run peak is the number that the cycles' peaks approach, and "rises without limit" is said only when that's so.
+- A change holds the ceiling just when neither the first cycle nor its long-run peak is above it, so the evidence can't contradict the advice.
+- The verdict opens with the plan's answer, and the sentences that quote a peak or judge a change have the proved figures and words in them.
+- The program's own code can't stop with an internal error, unless a count of days overflows, which takes 2^63 rows. That doesn't cover the libraries, or running out of memory.
 
-These are only tested: reading the options, turning the answers into text, the peak figures and days quoted under the table, and that the program doesn't stop with an internal error. The tests also compare the forecast and the advice with a separate simulation in floats.
+The proofs start at the parsed options, and stop at each row or sentence. These are only tested:
+- Parsing the command line, and the messages for a bad option.
+- The summary, the table's `Then` column, and measurements that are repeated as you typed them, such as the ceiling.
+- The rest of the wording, which changes are judged under the advice, and how the lines are put together and printed.
+
+The tests run the whole command on drawn options, and compare its exit code and every byte of its output with a plain version in src/reference.tests, which walks through each day in exact arithmetic. They draw small tanks with round numbers, tanks of any size, and ceilings within a millionth of where the advice changes. Their cycles are at most 13 days long, and test/run.sh tries longer ones. Other tests compare the forecast and the advice with a simulation in floats.
 
 Exact fractions grow with each change, so a very long forecast slows down. A century of weekly changes prints in under a second, and a century of daily ones in about seven.

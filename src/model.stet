@@ -1,5 +1,5 @@
-// What the claims mean by a tank's future. This is written from SPEC.md and the schedule in
-// README.md, and calls none of the program's code.
+// What the claims mean by a tank's future, and by a printed figure. This is written from SPEC.md,
+// README.md and NOTES.md, and calls none of the program's code.
 //
 // Water is in microliters, concentrations in nanograms per liter, and nitrate in femtograms. A
 // claim has only whole numbers, so an amount of nitrate is a numerator over its cycle's `scale`.
@@ -102,6 +102,7 @@ pub spec fn Ratio.moved(self, count: Int, parts: Int) -> Ratio {
   Ratio { top: @top * parts + count * @bottom, bottom: @bottom * parts }
 }
 
+// A whole number with no limit, for an `every` or an `any`.
 pub spec data Unlimited { value: Int }
 
 // Whether every cycle from `first` on peaks within `1 / parts` of `peak`.
@@ -162,6 +163,7 @@ pub spec fn reads_as(text: [u8], millionths: Int, last: Int) -> Bool {
     and value_of_digits(text[..point] + text[point + 1..], 10) * last == millionths
 }
 
+// The number of decimal places in a figure whose last digit is worth `last` millionths.
 pub spec fn places(last: Int) -> Int {
   claim 2 <= result <= 6
 
