@@ -46,6 +46,13 @@ test "the forecast shows each day, the jobs, and the days over the ceiling" with
   })
 }
 
+test "a change that takes the tank over the ceiling is marked" with scenarios {
+  with_tool(() => {
+    expect nitrate("--replacement 50 --cycles 1").stdout.lines()[13]
+      == "    7     93.00     2700.00    29.04       top off 7 L, change 100 L -> 50.00 OVER"
+  })
+}
+
 test "a job that has nothing to do isn't listed" with scenarios {
   with_tool(() => {
     printed = nitrate("--evaporation 0 --change 0").stdout
