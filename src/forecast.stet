@@ -31,6 +31,14 @@ pub spec fn is_evening_number(tank: Tank, routine: Routine, liters: Int, number:
     and tank.water.units == water_on(routine, day)
 }
 
+// Whether there's a changed tank just if this day ends a cycle, and it's the model's next start.
+pub spec fn is_change_number(changed: Tank?, routine: Routine, liters: Int, number: Int) -> Bool {
+  some(tank) = changed else return number % routine.change_every != 0
+  number % routine.change_every == 0
+    and has_nitrate_of(tank, routine, liters, number / routine.change_every, 0)
+    and tank.water == routine.volume
+}
+
 pub fn Forecast.new(routine: Routine, liters: Size) -> Forecast {
   require liters <= routine.largest_change()
 

@@ -3,7 +3,7 @@
 must only panic explicitly
 
 import cli
-import ./forecast { Forecast, is_evening_number }
+import ./forecast { Forecast, is_change_number, is_evening_number }
 import ./model { fits, holds_forever }
 import ./plan { Plan, smallest_change }
 import ./report
@@ -107,11 +107,12 @@ fn change_to_show(routine: Routine, plan: Plan, chosen: Size?) -> Size {
 fn print_forecast(routine: Routine, liters: Size, cycles: Count, ceiling: Amount) {
   require liters <= routine.largest_change()
 
-  // The table has a row for each of the model's evenings, in order, under the right heading.
+  // The table has a row for each of the model's days, in order, under the right heading.
   claim before report.table_heading(changed) { changed == liters }
   claim before report.table_row(number, day, changed, limit) {
     number == report.table_row.calls.size + 1
       and is_evening_number(day.evening, routine, liters, number)
+      and is_change_number(day.changed, routine, liters, number)
       and changed == liters
       and limit == ceiling
   }

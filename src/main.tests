@@ -1,6 +1,7 @@
 // These tests run the real main on a simulated machine.
 import server/scenarios { CommandResult, run_command }
 import ./reference { Request }
+import ./routine { Measure }
 import ./samples { Sample }
 
 const usual_tank = "--volume 100 --nitrate 20 --production 100 --evaporation 1 --replacement 5"
@@ -234,6 +235,27 @@ test "a tank of any size gets the reference's output" (drawn: Routine, extras: E
     advised = advised_liters(outcome.stdout) else 0
     expect advised <= request.whole_liters()
     expect_reference(request, outcome, [0, max(advised - 1, 0), advised, request.whole_liters()])
+  })
+}
+
+test "just the concentrations above the ceiling are marked" (sample: Sample, extras: Extras)
+    with scenarios {
+  request = extras.request(sample.routine())
+  if request.refusal() is not none { return }
+
+  with_tool(() => {
+    [_, forecast, _] = run_command(request.command_line()).stdout.split_text("\n\n").list()
+      else panic("there are three parts")
+    for row in forecast.lines()[2..] {
+      words = row.words().list()
+      for at, word in words {
+        // A concentration is in the fourth column, or follows an arrow.
+        if at == 3 or at > 3 and words[at - 1] == "->" {
+          level = Measure.read(word) else panic("a concentration is a number")
+          expect (words.get(at + 1) == "OVER") == (level.units > request.ceiling)
+        }
+      }
+    }
   })
 }
 

@@ -42,6 +42,11 @@ pub fn table_row(number: Int, day: Day, liters: Size, ceiling: Amount) -> Text {
   claim appears_at(result, " OVER", readings(number, day.evening, ceiling).size)
     == day.evening.concentration().is_above(ceiling.units)
 
+  // A change can raise the concentration too, so the keeper is warned if it leaves the tank over.
+  claim if day.changed is some(tank) and liters > 0 {
+    result.ends_with(" OVER") == tank.concentration().is_above(ceiling.units)
+  }
+
   is_over = day.evening.concentration().is_above(ceiling.units)
   marked_row(readings(number, day.evening, ceiling), is_over, jobs(day, liters, ceiling))
 }
