@@ -10,7 +10,7 @@
 2. The change that I'm told to make keeps nitrate at or below my ceiling on every day of every cycle, however long I keep it up.
 3. I'm never told to change more than I need: with one liter less, or any smaller change, nitrate goes over the ceiling sooner or later.
 4. I'm told that no change can do it only when that's so, and I'm given a true reason.
-5. The forecast is of the same tank that the advice is about, and rounding never makes a day look as if it's on the other side of the ceiling. A day is marked `OVER` just when it's above the ceiling.
+5. The forecast is of the same tank that the advice is about, and rounding never makes a day look as if it's on the other side of the ceiling. A concentration in the table is marked `OVER` just when it's above the ceiling, whether it's the end of a day or what a top-off or a change leaves.
 6. The peaks that I'm quoted are the ones that my tank reaches or approaches, and they never contradict the advice or the table.
 
 ## Other rules

@@ -44,7 +44,7 @@ It prints:
 Measurements may have up to six decimal places. The exit code is 0 if some change holds the ceiling, 1 if none does, and 2 for a bad option.
 
 ## The schedule
-The tank is full today, and the first change is one cycle from now. Nitrate builds up and water evaporates all day, so each row shows the end of a day, when the concentration is highest. A day above the ceiling is marked `OVER`.
+The tank is full today, and the first change is one cycle from now. Nitrate builds up and water evaporates all day, so each row shows the end of a day, and then what any top-off or change leaves. Each concentration above the ceiling is marked `OVER`.
 
 You always top off with pure water just before a change. `--top-off-every` adds top-offs in between, counted from the last change. A cycle can then peak before one of those, and not on the day of the change.
 
@@ -58,7 +58,7 @@ All arithmetic is exact. These are proved for every tank that the program accept
 - The plan and the table are about the tank and the ceiling in the parsed options. Once there's a plan, the exit code is 0 just when it has a change.
 - The table follows your `--change`, or else the recommended change, or else the largest.
 - The table has a row for each day, with none skipped, and that row's digits read as the model's water, nitrate and concentration, rounded as NOTES.md says.
-- Rounding a concentration never moves it across the ceiling, and a row is marked `OVER` just when that day is above it.
+- Rounding a concentration never moves it across the ceiling, and the end of a day, or what a change leaves, is marked `OVER` just when it's above it.
 - The peak quoted for the first cycle, or for a tank of replacement water, is that cycle's highest concentration. The first cycle's is quoted with the first day whose figure is that high.
 - The long-run peak is the number that the cycles' peaks approach, and "rises without limit" is said only when that's so.
 - A change holds the ceiling just when neither the first cycle nor its long-run peak is above it, so the evidence can't contradict the advice.
@@ -67,7 +67,7 @@ All arithmetic is exact. These are proved for every tank that the program accept
 
 The proofs start at the parsed options, and stop at each row or sentence. These are only tested:
 - Parsing the command line, and the messages for a bad option.
-- The summary, the table's `Then` column, and measurements that are repeated as you typed them, such as the ceiling.
+- The summary, the rest of the table's `Then` column, and measurements that are repeated as you typed them, such as the ceiling.
 - The rest of the wording, which changes are judged under the advice, and how the lines are put together and printed.
 
 The tests run the whole command on drawn options, and compare its exit code and every byte of its output with a plain version in src/reference.tests, which walks through each day in exact arithmetic. They draw small tanks with round numbers, tanks of any size, and ceilings within a millionth of where the advice changes. Their cycles are at most 13 days long, and test/run.sh tries longer ones. Other tests compare the forecast and the advice with a simulation in floats.

@@ -148,6 +148,7 @@ fn Request.table(self, liters: Int) -> List<Text> {
       line += if @is_over(evening.level()) { " OVER" } else { "     " }
       if jobs.size > 0 {
         line += "  {jobs.join(", ")} -> {@figure(left.over(measured(@volume)))}"
+        if @is_over(left.over(measured(@volume))) { line += " OVER" }
       }
 
       lines.push(line.trim_end())

@@ -54,6 +54,7 @@ pub fn table_row(number: Int, day: Day, liters: Size, ceiling: Amount) -> Text {
 fn marked_row(numbers: Str, is_over: Bool, done: Str) -> Text {
   proved require ends_in_word(numbers)
   claim result.starts_with(numbers) and appears_at(result, " OVER", numbers.size) == is_over
+  claim if ends_in_word(done) { result.ends_with(done) }
 
   warning = if is_over { "OVER" } else { "    " }
   row = "{numbers} {warning}  {done}"
@@ -91,6 +92,12 @@ fn columns(day: Str, water: Str, nitrate: Str, level: Str) -> Text {
 
 // Lists what the keeper does that evening, and the concentration that it leaves.
 fn jobs(day: Day, liters: Size, ceiling: Amount) -> Text {
+  claim if day.changed is some(tank) and liters > 0 {
+    ends_in_word(result)
+      and result.size >= " OVER".size
+      and result.ends_with(" OVER") == tank.concentration().is_above(ceiling.units)
+  }
+
   var done = List<Text>(), left = day.evening.concentration()
   if day.topped_off is some(tank) and tank.water > day.evening.water {
     done.push("top off {plain(tank.water - day.evening.water)} L")
@@ -102,5 +109,8 @@ fn jobs(day: Day, liters: Size, ceiling: Amount) -> Text {
     left = tank.concentration()
   }
 
-  if done.is_empty() { "" } else { "{done.join(", ")} -> {figures.level(left, ceiling)}" }
+  if done.is_empty() { return "" }
+
+  warning = if left.is_above(ceiling.units) { " OVER" } else { "" }
+  "{done.join(", ")} -> {figures.level(left, ceiling)}{warning}"
 }
