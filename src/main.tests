@@ -129,6 +129,20 @@ test "if no change can do it, the program says why" with scenarios {
   })
 }
 
+test "a tank that goes over before the first change gets advice that can help" with scenarios {
+  with_tool(() => {
+    expect verdict_for("--nitrate 35").1[2]
+      == "Bring it down first, or try changing or topping off more often."
+
+    // A week's nitrate is too much for any start, and there's nothing to top off.
+    expect verdict_for("--production 1000 --evaporation 0").1[2] == "Try changing more often."
+
+    // There's no nitrate to bring down, and the water is already changed and topped off daily.
+    expect verdict_for("--nitrate 0 --every 1 --ceiling 1").1[2]
+      == "Even a tank with no nitrate goes over in one day, so it makes too much for this ceiling."
+  })
+}
+
 test "a peak that the table shows twice is quoted with its first day" with scenarios {
   // In the second tank day 10 is higher than day 5, but by too little for the table to show.
   (production, figure) = each(("0", "48.51"), ("0.000001", "48.52"))
