@@ -20,6 +20,7 @@
 - A `--top-off-every` that's longer than `--every` adds no top-offs.
 - If several things prevent an answer, the first of these is given: the tank starts above the ceiling, it goes over before the first change, the replacement water has too much nitrate, or the change would need the last fraction of a liter.
 - If the tank goes over before the first change, the first cycle's peak is quoted with the first day on which the table shows that figure. A later day may tie with it, or be higher by less than the last digit.
+- A remedy is only offered if it can remove the obstacle that's named, though another may be behind it. For a tank that goes over before the first change, those are a lower start, more frequent changes and more frequent top-offs. If none is enough alone, the keeper is told that it takes the first two together, or else that the tank makes too much.
 - If no change can do it, the forecast shows the largest whole-liter change, unless `--change` names another.
 - `--change` doesn't affect the recommendation or the exit code.
 - Worked-out concentrations are rounded up, to two decimal places or as many as the ceiling has. The table's liters and milligrams are rounded to the nearest hundredth, with a half going up.

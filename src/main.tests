@@ -131,11 +131,17 @@ test "if no change can do it, the program says why" with scenarios {
 
 test "a tank that goes over before the first change gets advice that can help" with scenarios {
   with_tool(() => {
-    expect verdict_for("--nitrate 35").1[2]
+    expect verdict_for("--nitrate 32").1[2]
       == "Bring it down first, or try changing or topping off more often."
 
     // A week's nitrate is too much for any start, and there's nothing to top off.
     expect verdict_for("--production 1000 --evaporation 0").1[2] == "Try changing more often."
+
+    expect verdict_for("--nitrate 40").1[2] == "Bring it down first."
+    expect verdict_for("--nitrate 35").1[2] == "Bring it down first, or try changing more often."
+    expect verdict_for("--evaporation 13").1[2] == "Try changing or topping off more often."
+    expect verdict_for("--nitrate 40 --production 1000").1[2]
+      == "It takes both a lower start and more frequent changes."
 
     // There's no nitrate to bring down, and the water is already changed and topped off daily.
     expect verdict_for("--nitrate 0 --every 1 --ceiling 1").1[2]

@@ -204,7 +204,7 @@ fn Request.reason(self) -> List<Text> {
     index = column.find(@figure(first)) else panic("the peak is one of the evenings")
     return [
       "It reaches {@figure(first)} mg/L on day {index + 1}, before any water is changed.",
-      "Bring it down first, or try changing or topping off more often.",
+      @early_remedy(),
     ]
   }
 
@@ -220,6 +220,36 @@ fn Request.reason(self) -> List<Text> {
     "It would take a change of over {@whole_liters()} L, and the tank doesn't hold another whole liter.",
     "Changing all {typed(@volume)} L would do it.",
   ]
+}
+
+fn Request.lasts_a_cycle(self) -> Bool { not @is_over(@peak(@full_at(@nitrate))) }
+
+// Tries every shorter interval.
+fn Request.early_remedy(self) -> Text {
+  var can_change = false, can_top_off = false, can_do_both = false
+  for days in 1..=@days {
+    if Request { ..self, days }.lasts_a_cycle() { can_change = true }
+    if Request { ..self, days, nitrate: 0 }.lasts_a_cycle() { can_do_both = true }
+    if days < (@top_off_every else @days)
+        and Request { ..self, top_off_every: days }.lasts_a_cycle() {
+      can_top_off = true
+    }
+  }
+
+  jobs = if can_top_off { "changing or topping off" } else { "changing" }
+  if Request { ..self, nitrate: 0 }.lasts_a_cycle() {
+    if can_change {
+      "Bring it down first, or try {jobs} more often."
+    } else {
+      "Bring it down first."
+    }
+  } else if can_change {
+    "Try {jobs} more often."
+  } else if can_do_both {
+    "It takes both a lower start and more frequent changes."
+  } else {
+    "Even a tank with no nitrate goes over in one day, so it makes too much for this ceiling."
+  }
 }
 
 fn Request.figure(self, level: Ratio) -> Text {

@@ -69,7 +69,7 @@ fn explanation(routine: Routine, ceiling: Amount, obstacle: Obstacle) -> List<Te
       day = peak_day(routine, ceiling)
       [
         "It reaches {level(peak, ceiling)} mg/L on day {day}, before any water is changed.",
-        "Bring it down first, or try changing or topping off more often.",
+        early_remedy(routine, ceiling),
       ]
     }
     :replacement_too_high => {
@@ -84,6 +84,38 @@ fn explanation(routine: Routine, ceiling: Amount, obstacle: Obstacle) -> List<Te
       "Changing all {plain(routine.volume)} L would do it.",
     ]
   }
+}
+
+// Says what could get the tank to its first change without going over.
+fn early_remedy(routine: Routine, ceiling: Amount) -> Str {
+  daily_changes = Routine { ..routine, change_every: 1, top_off_every: 1 }
+  if not lasts_a_cycle(daily_changes, 0, ceiling) {
+    return "Even a tank with no nitrate goes over in one day, so it makes too much for this ceiling."
+  }
+
+  suggestion(
+    lowering_helps: lasts_a_cycle(routine, 0, ceiling),
+    changing_helps: lasts_a_cycle(daily_changes, routine.nitrate, ceiling),
+    topping_off_helps: lasts_a_cycle(
+      Routine { ..routine, top_off_every: 1 },
+      routine.nitrate,
+      ceiling,
+    ),
+  )
+}
+
+fn lasts_a_cycle(routine: Routine, start: Amount, ceiling: Amount) -> Bool {
+  not peak_from(routine, start).is_above(ceiling.units)
+}
+
+// Daily changes come with daily top-offs, so if topping off helps, changing does too.
+table suggestion(lowering_helps: Bool, changing_helps: Bool, topping_off_helps: Bool) -> Str {
+  true  | true  | true  => "Bring it down first, or try changing or topping off more often."
+  true  | true  | false => "Bring it down first, or try changing more often."
+  true  | false | _     => "Bring it down first."
+  false | true  | true  => "Try changing or topping off more often."
+  false | true  | false => "Try changing more often."
+  false | false | _     => "It takes both a lower start and more frequent changes."
 }
 
 // Returns the first day on which the table shows the first cycle's peak. A later day may tie with
