@@ -55,7 +55,7 @@ All arithmetic is exact. These are proved for every tank that the program accept
 - Every smaller change, including one liter less, goes over the ceiling on some day.
 - The answer is that no change can do it only when no whole-liter change holds the ceiling, and the reason that's picked is true.
 - "Holds the ceiling" or "goes over" is decided correctly for any change that you ask about.
-- The plan and the table are about the tank and the ceiling in the parsed options. Once there's a plan, the exit code is 0 just when it has a change.
+- Options that pass their checks get a plan, a table and a verdict, all about that tank and that ceiling. The exit code is then 0 just when the plan has a change.
 - The table follows your `--change`, or else the recommended change, or else the largest.
 - The table has a row for each day, with none skipped, and that row's digits read as the model's water, nitrate and concentration, rounded as NOTES.md says.
 - Rounding a concentration never moves it across the ceiling, and the end of a day, or what a change leaves, is marked `OVER` just when it's above it.
@@ -68,7 +68,8 @@ All arithmetic is exact. These are proved for every tank that the program accept
 The proofs start at the parsed options, and stop at each row or sentence. These are only tested:
 - Parsing the command line, and the messages for a bad option.
 - The summary, the rest of the table's `Then` column, and measurements that are repeated as you typed them, such as the ceiling.
-- The rest of the wording, which changes are judged under the advice, and how the lines are put together and printed.
+- The remedies that are offered when no change can do it.
+- The rest of the wording, which changes besides your `--change` are judged under the advice, and how the lines are put together and printed.
 
 The tests run the whole command on drawn options, and compare its exit code and every byte of its output with a plain version in src/reference.tests, which walks through each day in exact arithmetic. They draw small tanks with round numbers, tanks of any size, and ceilings within a millionth of where the advice changes. Their cycles are at most 13 days long, and test/run.sh tries longer ones. Other tests compare the forecast and the advice with a simulation in floats.
 

@@ -152,7 +152,10 @@ fn main() -> u8 {
       and asked == given.change
   }
 
-  // Once there's a plan, there's a table and a verdict, and the exit code follows the plan.
+  // Options that pass their checks get a plan, a table and a verdict, and the exit code follows the
+  // plan.
+  claim after Options.chosen_change(_, _) returned _ { smallest_change(_, _) called }
+  claim after verdict(_, _, _, _) returned text { Console.print("\n{text}") called }
   claim after smallest_change(_, _) returned _ {
     print_forecast called and verdict(_, _, _, _) called
   }

@@ -21,6 +21,15 @@ pub fn verdict(routine: Routine, ceiling: Amount, plan: Plan, chosen: Size?) -> 
     :impossible(_) => result.starts_with("No water change can ")
   }
 
+  // The reason is the plan's, and it and each judgment are about this tank and this ceiling.
+  claim before explanation(tank, limit, obstacle) {
+    tank == routine and limit == ceiling and plan == :impossible(obstacle)
+  }
+
+  claim before outlook(tank, limit, _) { tank == routine and limit == ceiling }
+  claim if plan is :impossible(_) { explanation(_, _, _) called }
+  claim if chosen is some(liters) { outlook(_, _, liters) called }
+
   goal = "nitrate at or below {plain(ceiling)} mg/L"
   var lines = List<Text>(), compared = List<Size>()
   match plan {
@@ -43,7 +52,12 @@ pub fn verdict(routine: Routine, ceiling: Amount, plan: Plan, chosen: Size?) -> 
   }
 
   if chosen is some(liters) { compared.push_unique(liters) }
-  for liters in compared { lines.push(outlook(routine, ceiling, liters)) }
+  for at, liters in compared {
+    invariant if chosen is some(asked) and compared[..at].has(asked) { outlook(_, _, asked) called }
+
+    lines.push(outlook(routine, ceiling, liters))
+  }
+
   lines.join("\n  ")
 }
 
