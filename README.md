@@ -41,7 +41,7 @@ It prints:
 | `--change` | Optional. Forecast and judge a change of this many whole liters |
 | `--cycles` | Optional. How many cycles to print, 4 by default. The advice doesn't depend on it |
 
-Measurements may have up to six decimal places. The exit code is 0 if some change holds the ceiling, 1 if none does, and 2 for a bad option.
+Measurements may have up to six decimal places. The exit code is 0 if some change holds the ceiling, 1 if none does, 2 for a bad option, and 101 if the output couldn't be written.
 
 ## The schedule
 The tank is full today, and the first change is one cycle from now. Nitrate builds up and water evaporates all day, so each row shows the end of a day, and then what any top-off or change leaves. Each concentration above the ceiling is marked `OVER`.
