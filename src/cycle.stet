@@ -9,6 +9,7 @@ import ./model {
   rises_without_limit, scale, settles_at, start_of, stays_near, tankful, water_on,
 }
 import ./routine { Amount, Count, Routine, million }
+import ./tank { Tank }
 
 // The most nitrate that a cycle can start with, and be at or below the ceiling on this day.
 pub spec fn room_on(routine: Routine, ceiling: Amount, day: Int) -> Int {
@@ -86,8 +87,8 @@ pub fn peak_from(routine: Routine, concentration: Amount) -> Fraction {
 
 // The start that a cycle and its change lead back to. With no change, there's one only if nothing
 // is made.
-pub spec fn steady_start(routine: Routine, liters: Int) -> Ratio {
-  if liters == 0 { return tankful(routine, routine.nitrate) }
+pub spec fn steady_start(routine: Routine, initial: Ratio, liters: Int) -> Ratio {
+  if liters == 0 { return initial }
 
   changed = liters * 1_000_000
   carried_over = produced(routine, routine.change_every) * (routine.volume.units - changed)
@@ -98,26 +99,26 @@ pub spec fn steady_start(routine: Routine, liters: Int) -> Ratio {
 }
 
 // Returns the peak that the cycles approach, or none if nitrate rises without limit.
-pub fn long_run_peak(routine: Routine, liters: Size) -> Fraction? {
+pub fn long_run_peak(routine: Routine, start: Tank, liters: Size) -> Fraction? {
   require liters <= routine.largest_change()
 
   claim match result {
-    some(settled) => settles_at(routine, liters, settled.ratio())
-    none => rises_without_limit(routine, liters)
+    some(settled) => settles_at(routine, start.amount(), liters, settled.ratio())
+    none => rises_without_limit(routine, start.amount(), liters)
   }
 
   claim (result is none) == (liters == 0 and routine.production > 0)
   claim if result is some(settled) {
-    is_peak(routine, steady_start(routine, liters), settled.ratio())
+    is_peak(routine, steady_start(routine, start.amount(), liters), settled.ratio())
   }
 
   if liters == 0 and routine.production > 0 {
-    proof piles_up(routine)
+    proof piles_up(routine, start.amount())
     return none
   }
 
-  start = if liters == 0 {
-    Fraction.whole(full_tank_at(routine, routine.nitrate))
+  steady = if liters == 0 {
+    start.nitrate
   } else {
     // This is the start that a cycle and its change lead back to.
     changed = liters * million
@@ -126,9 +127,9 @@ pub fn long_run_peak(routine: Routine, liters: Size) -> Fraction? {
     carried_over.plus(full_tank_at(routine, routine.replacement))
   }
 
-  prove start.ratio() == steady_start(routine, liters)
-  settled = peak(routine, start)
-  proof settles(routine, liters, settled.ratio())
+  prove steady.ratio() == steady_start(routine, start.amount(), liters)
+  settled = peak(routine, steady)
+  proof settles(routine, start.amount(), liters, settled.ratio())
   settled
 }
 

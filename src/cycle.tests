@@ -1,6 +1,6 @@
 import ./samples { Sample, float_forecast, in_mg_per_liter, is_near, usual }
 
-expect long_run_peak(usual, 0) is none
+expect long_run_peak(usual, Tank.today(usual), 0) is none
 
 test "the first peak is the highest evening of the first cycle" (sample: Sample) {
   routine = sample.routine()
@@ -16,7 +16,7 @@ test "the long-run peak is the highest evening of a late cycle" (sample: Sample,
   liters = Int(choice) % (routine.largest_change() + 1)
   highest = float_forecast(routine, liters, 400).last_items(routine.change_every).max()
     else panic("a cycle has a day")
-  match long_run_peak(routine, liters) {
+  match long_run_peak(routine, Tank.today(routine), liters) {
     some(settled) => expect is_near(highest, in_mg_per_liter(settled))
     none => expect liters == 0 and routine.production > 0
   }

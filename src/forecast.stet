@@ -1,5 +1,5 @@
 // Follows a tank through its routine, one day at a time.
-import ./model { fits, is_over, nitrate_on, scale, water_on }
+import ./model { Ratio, fits, is_over, nitrate_on, scale, water_on }
 import ./routine { Amount, Routine }
 import ./tank { Tank }
 
@@ -8,45 +8,64 @@ pub data Day { evening: Tank, topped_off: Tank?, changed: Tank? }
 
 pub type Forecast {
   pub readonly routine: Routine,
+  pub readonly start: Tank,
   pub readonly liters: Size,  // changed at the end of each cycle
   pub readonly cycles_done: Int,
   pub readonly days_done: Int,  // in the current cycle
   pub readonly tank: Tank,
 }
   claim fits(@routine, @liters) and @cycles_done >= 0 and 0 <= @days_done < @routine.change_every
-  claim has_nitrate_of(@tank, @routine, @liters, @cycles_done, @days_done)
+  claim has_nitrate_of(@tank, @routine, @start.amount(), @liters, @cycles_done, @days_done)
   claim @tank.water.units
     == @routine.volume.units - @routine.evaporation.units * (@days_done % @routine.top_off_every)
 
 // Whether the tank holds exactly the nitrate that the model gives for this day.
-spec fn has_nitrate_of(tank: Tank, routine: Routine, liters: Int, cycle: Int, day: Int) -> Bool {
-  tank.nitrate.top() == nitrate_on(routine, liters, cycle, day)
-    and tank.nitrate.bottom() == scale(routine, cycle)
+spec fn has_nitrate_of(
+  tank: Tank,
+  routine: Routine,
+  initial: Ratio,
+  liters: Int,
+  cycle: Int,
+  day: Int,
+) -> Bool {
+  tank.nitrate.top() == nitrate_on(routine, initial, liters, cycle, day)
+    and tank.nitrate.bottom() == scale(routine, initial, cycle)
 }
 
 // Whether the tank is the model's on this evening, counting from 1 through all the cycles.
-pub spec fn is_evening_number(tank: Tank, routine: Routine, liters: Int, number: Int) -> Bool {
+pub spec fn is_evening_number(
+  tank: Tank,
+  routine: Routine,
+  initial: Ratio,
+  liters: Int,
+  number: Int,
+) -> Bool {
   day = (number - 1) % routine.change_every + 1
-  has_nitrate_of(tank, routine, liters, (number - 1) / routine.change_every, day)
+  has_nitrate_of(tank, routine, initial, liters, (number - 1) / routine.change_every, day)
     and tank.water.units == water_on(routine, day)
 }
 
 // Whether there's a changed tank just if this day ends a cycle, and it's the model's next start.
-pub spec fn is_change_number(changed: Tank?, routine: Routine, liters: Int, number: Int) -> Bool {
+pub spec fn is_change_number(
+  changed: Tank?,
+  routine: Routine,
+  initial: Ratio,
+  liters: Int,
+  number: Int,
+) -> Bool {
   some(tank) = changed else return number % routine.change_every != 0
   number % routine.change_every == 0
-    and has_nitrate_of(tank, routine, liters, number / routine.change_every, 0)
+    and has_nitrate_of(tank, routine, initial, liters, number / routine.change_every, 0)
     and tank.water == routine.volume
 }
 
-pub fn Forecast.new(routine: Routine, liters: Size) -> Forecast {
-  require liters <= routine.largest_change()
+pub fn Forecast.new(routine: Routine, start: Tank, liters: Size) -> Forecast {
+  require start.water == routine.volume, liters <= routine.largest_change()
 
-  claim result.routine == routine and result.liters == liters
+  claim result.routine == routine and result.start == start and result.liters == liters
   claim result.cycles_done == 0 and result.days_done == 0
 
-  tank = Tank(routine.volume, routine.nitrate)
-  Forecast { routine, liters, cycles_done: 0, days_done: 0, tank }
+  Forecast { routine, start, liters, cycles_done: 0, days_done: 0, tank: start }
 }
 
 pub fn Forecast.next_day(edit self) -> Day {
@@ -54,7 +73,7 @@ pub fn Forecast.next_day(edit self) -> Day {
   spec today = (old @days_done) + 1
 
   // No day is skipped or repeated.
-  claim @routine == old @routine and @liters == old @liters
+  claim @routine == old @routine and @start == old @start and @liters == old @liters
   claim if today == @routine.change_every {
     @cycles_done == cycle + 1 and @days_done == 0
   } else {
@@ -62,11 +81,11 @@ pub fn Forecast.next_day(edit self) -> Day {
   }
 
   // The evening is the one that the plan's claims are about.
-  claim has_nitrate_of(result.evening, @routine, @liters, cycle, today)
+  claim has_nitrate_of(result.evening, @routine, @start.amount(), @liters, cycle, today)
   claim result.evening.water.units == water_on(@routine, today)
   claim every ceiling: Amount {
     result.evening.concentration().is_above(ceiling.units)
-      == is_over(@routine, ceiling, @liters, cycle, today)
+      == is_over(@routine, @start.amount(), ceiling, @liters, cycle, today)
   }
 
   claim if result.topped_off is some(full) {
@@ -89,7 +108,7 @@ pub fn Forecast.next_day(edit self) -> Day {
 
   if is_change_day {
     @tank.change_water(@liters, @routine.replacement)
-    prove has_nitrate_of(@tank, @routine, @liters, cycle + 1, 0)
+    prove has_nitrate_of(@tank, @routine, @start.amount(), @liters, cycle + 1, 0)
     day.changed = @tank
     @cycles_done += 1
     @days_done = 0

@@ -1,7 +1,8 @@
 import ./samples { Sample, float_forecast, in_mg_per_liter, is_near, usual }
 
 test "top-offs are counted from the last change, and one comes before each change" {
-  var forecast = Forecast(Routine { ..usual, top_off_every: 3 }, 25)
+  routine = Routine { ..usual, top_off_every: 3 }
+  var forecast = Forecast(routine, Tank.today(routine), 25)
   var top_offs = List<Int>(), changes = List<Int>()
   for number in 1..=14 {
     day = forecast.next_day()
@@ -15,7 +16,7 @@ test "top-offs are counted from the last change, and one comes before each chang
 
 test "with nothing made or changed, the amount of nitrate stays the same" (sample: Sample) {
   routine = Routine { ..sample.routine(), production: 0 }
-  var forecast = Forecast(routine, 0)
+  var forecast = Forecast(routine, Tank.today(routine), 0)
   for _ in 0..40 {
     nitrate = forecast.next_day().evening.nitrate
     expected = routine.nitrate.units * routine.volume.units
@@ -26,8 +27,15 @@ test "with nothing made or changed, the amount of nitrate stays the same" (sampl
 test "the forecast matches a plain one in floats" (sample: Sample, choice: u8) {
   routine = sample.routine()
   liters = Int(choice) % (routine.largest_change() + 1)
-  var forecast = Forecast(routine, liters)
+  var forecast = Forecast(routine, Tank.today(routine), liters)
   for expected in float_forecast(routine, liters, 4) {
     expect is_near(expected, in_mg_per_liter(forecast.next_day().evening.concentration()))
   }
+}
+
+test "a routine can start from a tank that isn't today's" {
+  var start = Tank(100, 80)
+  start.change_water(30, 5)
+  var forecast = Forecast(usual, start, 22)
+  expect is_near(5850.0 / 99.0, in_mg_per_liter(forecast.next_day().evening.concentration()))
 }

@@ -8,6 +8,7 @@ import ./model { fits, holds_forever }
 import ./plan { Plan, smallest_change }
 import ./report
 import ./routine { Amount, Count, Routine, Volume, runs_dry }
+import ./tank { Tank }
 import ./verdict { verdict }
 
 type Liters = Int where it >= 0, "can't be negative"
@@ -104,15 +105,15 @@ fn change_to_show(routine: Routine, plan: Plan, chosen: Size?) -> Size {
   }
 }
 
-fn print_forecast(routine: Routine, liters: Size, cycles: Count, ceiling: Amount) {
-  require liters <= routine.largest_change()
+fn print_forecast(routine: Routine, start: Tank, liters: Size, cycles: Count, ceiling: Amount) {
+  require start.water == routine.volume, liters <= routine.largest_change()
 
   // The table has a row for each of the model's days, in order, under the right heading.
   claim before report.table_heading(changed) { changed == liters }
   claim before report.table_row(number, day, changed, limit) {
     number == report.table_row.calls.size + 1
-      and is_evening_number(day.evening, routine, liters, number)
-      and is_change_number(day.changed, routine, liters, number)
+      and is_evening_number(day.evening, routine, start.amount(), liters, number)
+      and is_change_number(day.changed, routine, start.amount(), liters, number)
       and changed == liters
       and limit == ceiling
   }
@@ -121,7 +122,7 @@ fn print_forecast(routine: Routine, liters: Size, cycles: Count, ceiling: Amount
   claim after report.table_row(_, _, _, _) returned row { Console.print(row) called }
 
   Console.print(report.table_heading(liters))
-  var forecast = Forecast(routine, liters), number = 0
+  var forecast = Forecast(routine, start, liters), number = 0
   while forecast.cycles_done < cycles {
     invariant number == forecast.cycles_done * routine.change_every + forecast.days_done
     invariant number == report.table_row.calls.size and number <= cycles * routine.change_every
@@ -139,8 +140,9 @@ fn main() -> u8 {
       and ceiling == given.ceiling
   }
 
-  claim before print_forecast(tank, liters, cycles, ceiling) {
+  claim before print_forecast(tank, start, liters, cycles, ceiling) {
     last smallest_change(tank, ceiling) returned advice
+      and start == Tank.today(tank)
       and last cli.read<Options>(_, _, _, _, _) returned given
       and cycles == given.cycles
       and is_change_to_show(liters, tank, advice, given.change)
@@ -165,10 +167,10 @@ fn main() -> u8 {
   }
 
   // Unless the keeper asks to see another change, a run that exits with 0 shows one that holds.
-  claim before print_forecast(tank, liters, _, ceiling) {
+  claim before print_forecast(tank, start, liters, _, ceiling) {
     last cli.read<Options>(_, _, _, _, _) returned given
       and (given.change is not none
-        or holds_forever(tank, ceiling, liters)
+        or holds_forever(tank, start.amount(), ceiling, liters)
         or last smallest_change returned :impossible(_))
   }
 
@@ -180,7 +182,7 @@ fn main() -> u8 {
   shown = change_to_show(routine, plan, chosen)
 
   Console.print("{report.summary(routine, options.ceiling)}\n")
-  print_forecast(routine, shown, options.cycles, options.ceiling)
+  print_forecast(routine, Tank.today(routine), shown, options.cycles, options.ceiling)
   Console.print("\n{verdict(routine, options.ceiling, plan, chosen)}")
   if plan is :change(_) { 0 } else { 1 }
 }

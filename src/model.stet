@@ -4,6 +4,7 @@
 // Water is in microliters, concentrations in nanograms per liter, and nitrate in femtograms. A
 // claim has only whole numbers, so an amount of nitrate is a numerator over its cycle's `scale`.
 // Cycles count from 0. Day 0 of a cycle is its start, and each other day means that day's end.
+// `initial` is the nitrate in the full tank as cycle 0 starts.
 import ./routine { Amount, Routine }
 
 pub spec fn fits(routine: Routine, liters: Int) -> Bool {
@@ -11,10 +12,14 @@ pub spec fn fits(routine: Routine, liters: Int) -> Bool {
 }
 
 // Each change divides by the volume once more.
-pub spec fn scale(routine: Routine, cycle: Int) -> Int {
-  claim result >= 1
+pub spec fn scale(routine: Routine, initial: Ratio, cycle: Int) -> Int {
+  claim initial.bottom <= 0 or result >= 1
 
-  if cycle <= 0 { 1 } else { scale(routine, cycle - 1) * routine.volume.units }
+  if cycle <= 0 {
+    initial.bottom
+  } else {
+    scale(routine, initial, cycle - 1) * routine.volume.units
+  }
 }
 
 pub spec fn produced(routine: Routine, days: Int) -> Int {
@@ -23,18 +28,19 @@ pub spec fn produced(routine: Routine, days: Int) -> Int {
 
 // A change keeps the nitrate in the water that stays, and adds what's in the replacement water.
 // Nothing else takes any away: evaporation and top-offs have no part in this.
-pub spec fn nitrate_at_start(routine: Routine, liters: Int, cycle: Int) -> Int {
-  if cycle <= 0 { return routine.nitrate.units * routine.volume.units }
+pub spec fn nitrate_at_start(routine: Routine, initial: Ratio, liters: Int, cycle: Int) -> Int {
+  if cycle <= 0 { return initial.top }
 
   changed = liters * 1_000_000
-  before = nitrate_at_start(routine, liters, cycle - 1)
-    + produced(routine, routine.change_every) * scale(routine, cycle - 1)
+  before = nitrate_at_start(routine, initial, liters, cycle - 1)
+    + produced(routine, routine.change_every) * scale(routine, initial, cycle - 1)
   before * (routine.volume.units - changed)
-    + routine.replacement.units * changed * scale(routine, cycle)
+    + routine.replacement.units * changed * scale(routine, initial, cycle)
 }
 
-pub spec fn nitrate_on(routine: Routine, liters: Int, cycle: Int, day: Int) -> Int {
-  nitrate_at_start(routine, liters, cycle) + produced(routine, day) * scale(routine, cycle)
+pub spec fn nitrate_on(routine: Routine, initial: Ratio, liters: Int, cycle: Int, day: Int) -> Int {
+  nitrate_at_start(routine, initial, liters, cycle)
+    + produced(routine, day) * scale(routine, initial, cycle)
 }
 
 // The water that's left before that day's top-off, if it has one.
@@ -43,19 +49,26 @@ pub spec fn water_on(routine: Routine, day: Int) -> Int {
   routine.volume.units - routine.evaporation.units * days_since_top_off
 }
 
-pub spec fn is_over(routine: Routine, ceiling: Amount, liters: Int, cycle: Int, day: Int) -> Bool {
-  nitrate_on(routine, liters, cycle, day)
-    > ceiling.units * water_on(routine, day) * scale(routine, cycle)
+pub spec fn is_over(
+  routine: Routine,
+  initial: Ratio,
+  ceiling: Amount,
+  liters: Int,
+  cycle: Int,
+  day: Int,
+) -> Bool {
+  nitrate_on(routine, initial, liters, cycle, day)
+    > ceiling.units * water_on(routine, day) * scale(routine, initial, cycle)
 }
 
 // These numbers have no limit, unlike an Int in a claim's `every`.
 pub spec data When { cycle: Int, day: Int }
 
 // Whether nitrate stays at or below the ceiling on every day of every cycle, forever.
-pub spec fn holds_forever(routine: Routine, ceiling: Amount, liters: Int) -> Bool {
+pub spec fn holds_forever(routine: Routine, initial: Ratio, ceiling: Amount, liters: Int) -> Bool {
   every when: When {
     if when.cycle >= 0 and 0 <= when.day <= routine.change_every {
-      not is_over(routine, ceiling, liters, when.cycle, when.day)
+      not is_over(routine, initial, ceiling, liters, when.cycle, when.day)
     }
   }
 }
@@ -71,6 +84,8 @@ pub spec fn Ratio.is_higher(self, other: Ratio) -> Bool {
 pub spec fn tankful(routine: Routine, concentration: Amount) -> Ratio {
   Ratio { top: concentration.units * routine.volume.units, bottom: 1 }
 }
+
+pub spec fn today(routine: Routine) -> Ratio { tankful(routine, routine.nitrate) }
 
 // The concentration on this day of a cycle that starts with this much nitrate.
 pub spec fn level_from(routine: Routine, start: Ratio, day: Int) -> Ratio {
@@ -88,8 +103,11 @@ pub spec fn is_peak(routine: Routine, start: Ratio, peak: Ratio) -> Bool {
     }
 }
 
-pub spec fn start_of(routine: Routine, liters: Int, cycle: Int) -> Ratio {
-  Ratio { top: nitrate_at_start(routine, liters, cycle), bottom: scale(routine, cycle) }
+pub spec fn start_of(routine: Routine, initial: Ratio, liters: Int, cycle: Int) -> Ratio {
+  Ratio {
+    top: nitrate_at_start(routine, initial, liters, cycle),
+    bottom: scale(routine, initial, cycle),
+  }
 }
 
 // Whether any evening of a cycle that starts with this much nitrate is above `limit`.
@@ -106,10 +124,17 @@ pub spec fn Ratio.moved(self, count: Int, parts: Int) -> Ratio {
 pub spec data Unlimited { value: Int }
 
 // Whether every cycle from `first` on peaks within `1 / parts` of `peak`.
-pub spec fn stays_near(routine: Routine, liters: Int, peak: Ratio, parts: Int, first: Int) -> Bool {
+pub spec fn stays_near(
+  routine: Routine,
+  initial: Ratio,
+  liters: Int,
+  peak: Ratio,
+  parts: Int,
+  first: Int,
+) -> Bool {
   every cycle: Unlimited {
     if cycle.value >= first {
-      start = start_of(routine, liters, cycle.value)
+      start = start_of(routine, initial, liters, cycle.value)
       passes(routine, start, peak.moved(-1, parts))
         and not passes(routine, start, peak.moved(1, parts))
     }
@@ -117,19 +142,22 @@ pub spec fn stays_near(routine: Routine, liters: Int, peak: Ratio, parts: Int, f
 }
 
 // Whether the cycles' peaks come as near to `peak` as you like, and stay there.
-pub spec fn settles_at(routine: Routine, liters: Int, peak: Ratio) -> Bool {
+pub spec fn settles_at(routine: Routine, initial: Ratio, liters: Int, peak: Ratio) -> Bool {
   every parts: Unlimited {
     if parts.value >= 1 {
-      any first: Unlimited { stays_near(routine, liters, peak, parts.value, first.value) }
+      any first: Unlimited {
+        stays_near(routine, initial, liters, peak, parts.value, first.value)
+      }
     }
   }
 }
 
 // Whether the nitrate passes any amount that you name.
-pub spec fn rises_without_limit(routine: Routine, liters: Int) -> Bool {
+pub spec fn rises_without_limit(routine: Routine, initial: Ratio, liters: Int) -> Bool {
   every amount: Unlimited {
     any cycle: Unlimited {
-      nitrate_at_start(routine, liters, cycle.value) > amount.value * scale(routine, cycle.value)
+      nitrate_at_start(routine, initial, liters, cycle.value)
+        > amount.value * scale(routine, initial, cycle.value)
     }
   }
 }

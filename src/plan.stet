@@ -11,11 +11,13 @@ import ./cycle {
   allowance, full_tank_at, last_scheduled_top_off, least_room, made_in, no_day_is_tighter, room_on,
   peak_decides, steady_start,
 }
+import ./fraction { Fraction }
 import ./model {
   Ratio, When, fits, is_peak, level_from, passes, holds_forever, is_over, nitrate_at_start,
-  produced, scale, water_on,
+  produced, scale, tankful, today, water_on,
 }
 import ./routine { Amount, Routine, million }
+import ./tank { Tank }
 
 pub type Plan = change(liters: Size) | impossible(Obstacle)
 
@@ -26,17 +28,17 @@ pub type Obstacle =
   | replacement_too_high   // A tank of nothing but replacement water goes over within a cycle.
   | needs_part_liter       // It takes more than the tank's whole liters.
 
-// Whether a cycle that starts with a full tank at this concentration goes over the ceiling.
-pub spec fn overshoots_from(routine: Routine, ceiling: Amount, concentration: Amount) -> Bool {
+// Whether a cycle that starts with this much nitrate goes over the ceiling.
+pub spec fn overshoots_from(routine: Routine, start: Ratio, ceiling: Amount) -> Bool {
   any day in 0..=routine.change_every {
-    concentration.units * routine.volume.units + produced(routine, day)
-      > ceiling.units * water_on(routine, day)
+    start.top + produced(routine, day) * start.bottom
+      > ceiling.units * water_on(routine, day) * start.bottom
   }
 }
 
 pub spec fn Obstacle.is_true_of(self, routine: Routine, ceiling: Amount) -> Bool {
-  is_late = overshoots_from(routine, ceiling, routine.nitrate)
-  is_dirty = overshoots_from(routine, ceiling, routine.replacement)
+  is_late = overshoots_from(routine, today(routine), ceiling)
+  is_dirty = overshoots_from(routine, tankful(routine, routine.replacement), ceiling)
   match self {
     :starts_above => routine.nitrate > ceiling
     :first_change_too_late => routine.nitrate <= ceiling and is_late
@@ -47,29 +49,29 @@ pub spec fn Obstacle.is_true_of(self, routine: Routine, ceiling: Amount) -> Bool
 
 pub fn smallest_change(routine: Routine, ceiling: Amount) -> Plan {
   claim if result is :change(liters) {
-    fits(routine, liters) and holds_forever(routine, ceiling, liters)
+    fits(routine, liters) and holds_forever(routine, today(routine), ceiling, liters)
   }
 
   // Every smaller change fails, and if there's no plan, every change fails.
   claim every other: Int {
-    if fits(routine, other) and holds_forever(routine, ceiling, other) {
+    if fits(routine, other) and holds_forever(routine, today(routine), ceiling, other) {
       result is :change(liters) and liters <= other
     }
   }
 
   claim if result is :impossible(obstacle) { obstacle.is_true_of(routine, ceiling) }
 
-  proof decides_every_change(routine, ceiling)
-  proof decides_one_cycle(routine, ceiling, routine.nitrate)
-  proof decides_one_cycle(routine, ceiling, routine.replacement)
+  proof decides_every_change(routine, today(routine), ceiling)
+  proof decides_one_cycle(routine, today(routine), ceiling)
+  proof decides_one_cycle(routine, tankful(routine, routine.replacement), ceiling)
 
   if routine.nitrate > ceiling { return :impossible(:starts_above) }
-  if not is_safe_start(routine, ceiling, routine.nitrate) {
+  if not is_safe_start(routine, Tank.today(routine), ceiling) {
     return :impossible(:first_change_too_late)
   }
 
   if routine.production == 0 { return :change(0) }
-  if not is_safe_start(routine, ceiling, routine.replacement) {
+  if not is_safe_start(routine, Tank(routine.volume, routine.replacement), ceiling) {
     return :impossible(:replacement_too_high)
   }
 
@@ -93,37 +95,43 @@ fn liters_to_keep_up(routine: Routine, ceiling: Amount) -> Int {
 }
 
 // Returns true if changes of this size keep nitrate at or below the ceiling forever.
-pub fn is_enough(routine: Routine, ceiling: Amount, liters: Size) -> Bool {
+pub fn is_enough(routine: Routine, start: Tank, ceiling: Amount, liters: Size) -> Bool {
   require liters <= routine.largest_change()
-  claim result == holds_forever(routine, ceiling, liters)
+  claim result == holds_forever(routine, start.amount(), ceiling, liters)
 
-  proof decides_the_future(routine, ceiling, liters)
+  proof decides_the_future(routine, start.amount(), ceiling, liters)
 
   // Both sides are multiplied by the volume, to keep them whole.
   removed = excess(routine, ceiling).mul_int(liters * million)
   made = made_in(routine, routine.change_every).mul_int(routine.volume.units)
-  is_safe_start(routine, ceiling, routine.nitrate) and removed.compare(made) >= 0
+  is_safe_start(routine, start, ceiling) and removed.compare(made) >= 0
 }
 
 // The evidence never contradicts the advice: a change holds just when neither the first cycle nor
 // the long-run peak is over the ceiling.
-pub proof fn long_run_peak_agrees(routine: Routine, ceiling: Amount, liters: Int, peak: Ratio) {
+pub proof fn long_run_peak_agrees(
+  routine: Routine,
+  initial: Ratio,
+  ceiling: Amount,
+  liters: Int,
+  peak: Ratio,
+) {
+  require initial.top >= 0, initial.bottom > 0
   require fits(routine, liters), liters > 0 or routine.production == 0
-  require peak.bottom > 0, is_peak(routine, steady_start(routine, liters), peak)
-  claim holds_forever(routine, ceiling, liters)
-    == (not overshoots_from(routine, ceiling, routine.nitrate)
-      and peak.top <= ceiling.units * peak.bottom)
+  require peak.bottom > 0, is_peak(routine, steady_start(routine, initial, liters), peak)
+  claim holds_forever(routine, initial, ceiling, liters)
+    == (not overshoots_from(routine, initial, ceiling) and peak.top <= ceiling.units * peak.bottom)
 
-  decides_the_future(routine, ceiling, liters)
-  decides_one_cycle(routine, ceiling, routine.nitrate)
-  peak_needs_room(routine, ceiling, steady_start(routine, liters), peak)
+  decides_the_future(routine, initial, ceiling, liters)
+  decides_one_cycle(routine, initial, ceiling)
+  peak_needs_room(routine, ceiling, steady_start(routine, initial, liters), peak)
 }
 
-// Returns true if a cycle that starts at this concentration stays at or below the ceiling.
-fn is_safe_start(routine: Routine, ceiling: Amount, concentration: Amount) -> Bool {
-  claim result == (concentration.units * routine.volume.units <= least_room(routine, ceiling))
+// Returns true if a cycle that starts with this tank's nitrate stays at or below the ceiling.
+fn is_safe_start(routine: Routine, start: Tank, ceiling: Amount) -> Bool {
+  claim result == (start.nitrate.top() <= least_room(routine, ceiling) * start.nitrate.bottom())
 
-  full_tank_at(routine, concentration).compare(allowance(routine, ceiling)) <= 0
+  not start.nitrate.exceeds(Fraction.whole(allowance(routine, ceiling)))
 }
 
 // Returns what changing all the water would remove, after a cycle that starts at its allowance.

@@ -17,7 +17,9 @@ expect smallest_change(Routine { ..usual, evaporation: 10, top_off_every: 3 }, 4
 // With nothing made, a change isn't needed, and with this water it would do harm.
 const unstocked = Routine { ..usual, production: 0, replacement: 50 }
 expect smallest_change(unstocked, 40) == :change(0)
-expect is_enough(unstocked, 40, 0) and not is_enough(unstocked, 40, 1)
+
+expect is_enough(unstocked, Tank.today(unstocked), 40, 0)
+  and not is_enough(unstocked, Tank.today(unstocked), 40, 1)
 
 // With no change, this tank would take fifty billion years to reach the ceiling.
 expect smallest_change(Routine { ..usual, volume: 1_000_000, production: 0.000001 }, 40)
@@ -35,9 +37,13 @@ expect smallest_change(Routine { ..no_evaporation, replacement: 33.000001 }, 40)
 expect smallest_change(Routine { ..no_evaporation, volume: 100.5, replacement: 33.03 }, 40)
   == :impossible(:needs_part_liter)
 
+// A cycle can start with 3,020 mg, whatever the tank holds today.
+expect is_enough(usual, Tank(100, 30.2), 40, 22)
+expect not is_enough(usual, Tank(100, 30.200001), 40, 100)
+
 // Returns true if the forecast goes over the ceiling within this many cycles.
 fn goes_over(routine: Routine, ceiling: Amount, liters: Size, cycles: Int) -> Bool {
-  var forecast = Forecast(routine, liters)
+  var forecast = Forecast(routine, Tank.today(routine), liters)
   while forecast.cycles_done < cycles {
     if forecast.next_day().evening.concentration().is_above(ceiling.units) { return true }
   }
@@ -61,7 +67,7 @@ test "the plan matches a search that tries every change" (sample: Sample, headro
     evenings = float_forecast(routine, liters, 400)
     is_rising = liters == 0 and routine.production > 0
     holds = not is_rising and evenings.all(level => level <= F64(ceiling) + 1e-9)
-    expect is_enough(routine, ceiling, liters) == holds
+    expect is_enough(routine, Tank.today(routine), ceiling, liters) == holds
     if holds { enough.push(liters) }
   }
 
@@ -74,9 +80,10 @@ test "the plan matches a search that tries every change" (sample: Sample, headro
 test "any routine at all has a plan" (routine: Routine, ceiling: Amount) {
   match smallest_change(routine, ceiling) {
     :change(liters) => {
-      expect is_enough(routine, ceiling, liters)
-      expect liters == 0 or not is_enough(routine, ceiling, liters - 1)
+      expect is_enough(routine, Tank.today(routine), ceiling, liters)
+      expect liters == 0 or not is_enough(routine, Tank.today(routine), ceiling, liters - 1)
     }
-    :impossible(_) => expect not is_enough(routine, ceiling, routine.largest_change())
+    :impossible(_) =>
+      expect not is_enough(routine, Tank.today(routine), ceiling, routine.largest_change())
   }
 }

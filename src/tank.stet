@@ -1,6 +1,7 @@
 // The water and the nitrate in a tank, and each thing that can happen to them.
 import ./fraction { Fraction, product }
-import ./routine { Amount, Volume, million }
+import ./model { Ratio }
+import ./routine { Amount, Routine, Volume, million }
 
 // A tank holds an amount of nitrate, and not a concentration, so that water can come and go
 // without touching it. The amount is in femtograms, which are nanograms per liter times
@@ -11,6 +12,10 @@ pub type Tank { pub readonly water: Volume, pub readonly nitrate: Fraction }
 pub fn Tank.new(water: Volume, concentration: Amount) -> Tank {
   Tank { water, nitrate: Fraction.whole(product(concentration.units, water.units)) }
 }
+
+pub fn Tank.today(routine: Routine) -> Tank { Tank(routine.volume, routine.nitrate) }
+
+pub spec fn Tank.amount(self) -> Ratio { @nitrate.ratio() }
 
 // Returns the concentration in a Measure's units, which are millionths of a mg/L.
 pub fn Tank.concentration(self) -> Fraction { @nitrate.over(@water.units) }

@@ -9,6 +9,7 @@ import ./figures { every_so_many, figure_below, level, plain, reaches_figure }
 import ./model { Ratio, figure, holds_forever, is_peak, last_digit, tankful }
 import ./plan { Obstacle, Plan, is_enough }
 import ./routine { Amount, Count, Routine }
+import ./tank { Tank }
 
 // `chosen` is a change that the keeper asked about.
 pub fn verdict(routine: Routine, ceiling: Amount, plan: Plan, chosen: Size?) -> Text {
@@ -26,9 +27,12 @@ pub fn verdict(routine: Routine, ceiling: Amount, plan: Plan, chosen: Size?) -> 
     tank == routine and limit == ceiling and plan == :impossible(obstacle)
   }
 
-  claim before outlook(tank, limit, _) { tank == routine and limit == ceiling }
+  claim before outlook(tank, start, limit, _) {
+    tank == routine and start == Tank.today(routine) and limit == ceiling
+  }
+
   claim if plan is :impossible(_) { explanation(_, _, _) called }
-  claim if chosen is some(liters) { outlook(_, _, liters) called }
+  claim if chosen is some(liters) { outlook(_, _, _, liters) called }
 
   goal = "nitrate at or below {plain(ceiling)} mg/L"
   var lines = List<Text>(), compared = List<Size>()
@@ -53,9 +57,11 @@ pub fn verdict(routine: Routine, ceiling: Amount, plan: Plan, chosen: Size?) -> 
 
   if chosen is some(liters) { compared.push_unique(liters) }
   for at, liters in compared {
-    invariant if chosen is some(asked) and compared[..at].has(asked) { outlook(_, _, asked) called }
+    invariant if chosen is some(asked) and compared[..at].has(asked) {
+      outlook(_, _, _, asked) called
+    }
 
-    lines.push(outlook(routine, ceiling, liters))
+    lines.push(outlook(routine, Tank.today(routine), ceiling, liters))
   }
 
   lines.join("\n  ")
@@ -148,23 +154,28 @@ fn peak_day(routine: Routine, ceiling: Amount) -> Count {
   first_day_above(routine, limit)
 }
 
-// Says where a change of this size leads.
-fn outlook(routine: Routine, ceiling: Amount, liters: Size) -> Text {
+// Says where a change of this size leads, from the tank that the routine starts with.
+fn outlook(routine: Routine, start: Tank, ceiling: Amount, liters: Size) -> Text {
   require liters <= routine.largest_change()
 
-  claim if holds_forever(routine, ceiling, liters) {
+  claim if holds_forever(routine, start.amount(), ceiling, liters) {
     result.starts_with("{liters} L holds the ceiling.")
   } else {
     result.starts_with("{liters} L goes over.")
   }
 
-  claim match long_run_peak(routine, liters) {
+  claim match long_run_peak(routine, start, liters) {
     some(peak) => result.ends_with(" peaks at {level(peak, ceiling)} mg/L.")
     none => result.ends_with(" rises without limit.")
   }
 
-  outcome = if is_enough(routine, ceiling, liters) { "holds the ceiling" } else { "goes over" }
-  trend = match long_run_peak(routine, liters) {
+  outcome = if is_enough(routine, start, ceiling, liters) {
+    "holds the ceiling"
+  } else {
+    "goes over"
+  }
+
+  trend = match long_run_peak(routine, start, liters) {
     some(peak) => "In the long run, each cycle peaks at {level(peak, ceiling)} mg/L."
     none => "Nitrate rises without limit."
   }

@@ -26,9 +26,10 @@ test "any routine gets a verdict whose peaks agree with it" (routine: Routine, c
   expect text.starts_with("No water change can") == (plan is :impossible(_))
 
   :change(liters) = plan else return
-  settled = long_run_peak(routine, liters) else panic("nitrate that's held has a limit")
+  settled = long_run_peak(routine, Tank.today(routine), liters)
+    else panic("nitrate that's held has a limit")
   expect not settled.is_above(ceiling.units)
-  if liters > 0 and long_run_peak(routine, liters - 1) is some(higher) {
+  if liters > 0 and long_run_peak(routine, Tank.today(routine), liters - 1) is some(higher) {
     expect higher.is_above(ceiling.units)
   }
 }

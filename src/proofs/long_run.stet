@@ -2,8 +2,8 @@
 // at least one part in `volume`, so the gap shrinks to nothing, and the peaks follow the starts.
 part of cycle
 
-spec fn has_limit(routine: Routine, liters: Int) -> Bool {
-  fits(routine, liters) and (liters > 0 or routine.production == 0)
+spec fn has_limit(routine: Routine, initial: Ratio, liters: Int) -> Bool {
+  initial.bottom > 0 and fits(routine, liters) and (liters > 0 or routine.production == 0)
 }
 
 // How far this is above the other, times both of their bottoms.
@@ -11,55 +11,62 @@ spec fn gap(start: Ratio, other: Ratio) -> Int {
   start.top * other.bottom - other.top * start.bottom
 }
 
-spec fn gap_at(routine: Routine, liters: Int, cycle: Int) -> Int {
-  gap(start_of(routine, liters, cycle), steady_start(routine, liters))
+spec fn gap_at(routine: Routine, initial: Ratio, liters: Int, cycle: Int) -> Int {
+  gap(start_of(routine, initial, liters, cycle), steady_start(routine, initial, liters))
 }
 
-proof fn settles(routine: Routine, liters: Int, settled: Ratio) {
-  require has_limit(routine, liters)
-  require settled.bottom > 0, is_peak(routine, steady_start(routine, liters), settled)
-  claim settles_at(routine, liters, settled)
+proof fn settles(routine: Routine, initial: Ratio, liters: Int, settled: Ratio) {
+  require has_limit(routine, initial, liters)
+  require settled.bottom > 0, is_peak(routine, steady_start(routine, initial, liters), settled)
+  claim settles_at(routine, initial, liters, settled)
 
   prove every parts: Unlimited {
     if parts.value >= 1 {
       any first: Unlimited {
-        stays_near(routine, liters, settled, parts.value, first.value)
+        stays_near(routine, initial, liters, settled, parts.value, first.value)
       }
     }
   } by {
     late = Unlimited {
-      value: gap_at(routine, liters, 0).abs() * routine.volume.units * parts.value,
+      value: gap_at(routine, initial, liters, 0).abs() * routine.volume.units * parts.value,
     }
 
-    comes_near(routine, liters, settled, parts.value, late.value)
+    comes_near(routine, initial, liters, settled, parts.value, late.value)
   }
 }
 
-proof fn comes_near(routine: Routine, liters: Int, settled: Ratio, parts: Int, first: Int) {
-  require has_limit(routine, liters), parts >= 1
-  require settled.bottom > 0, is_peak(routine, steady_start(routine, liters), settled)
-  require first == gap_at(routine, liters, 0).abs() * routine.volume.units * parts
-  claim stays_near(routine, liters, settled, parts, first)
+proof fn comes_near(
+  routine: Routine,
+  initial: Ratio,
+  liters: Int,
+  settled: Ratio,
+  parts: Int,
+  first: Int,
+) {
+  require has_limit(routine, initial, liters), parts >= 1
+  require settled.bottom > 0, is_peak(routine, steady_start(routine, initial, liters), settled)
+  require first == gap_at(routine, initial, liters, 0).abs() * routine.volume.units * parts
+  claim stays_near(routine, initial, liters, settled, parts, first)
 
   prove every cycle: Unlimited {
     if cycle.value >= first {
-      start = start_of(routine, liters, cycle.value)
+      start = start_of(routine, initial, liters, cycle.value)
       passes(routine, start, settled.moved(-1, parts))
         and not passes(routine, start, settled.moved(1, parts))
     }
   } by {
-    gap_shrinks(routine, liters, cycle.value)
+    gap_shrinks(routine, initial, liters, cycle.value)
     small_enough(
-      size: gap_at(routine, liters, cycle.value).abs(),
-      bound: gap_at(routine, liters, 0).abs() * routine.volume.units,
-      unit: scale(routine, cycle.value),
+      size: gap_at(routine, initial, liters, cycle.value).abs(),
+      bound: gap_at(routine, initial, liters, 0).abs() * routine.volume.units,
+      unit: scale(routine, initial, cycle.value),
       count: routine.volume.units + cycle.value,
       parts: parts,
     )
     peaks_near(
       routine,
-      start_of(routine, liters, cycle.value),
-      steady_start(routine, liters),
+      start_of(routine, initial, liters, cycle.value),
+      steady_start(routine, initial, liters),
       settled,
       parts,
     )
@@ -72,29 +79,31 @@ proof fn small_enough(size: Int, bound: Int, unit: Int, count: Int, parts: Int) 
   claim size * parts < unit
 }
 
-proof fn gap_shrinks(routine: Routine, liters: Int, cycle: Int) {
-  require has_limit(routine, liters), cycle >= 0
-  claim gap_at(routine, liters, cycle).abs() * (routine.volume.units + cycle)
-    <= gap_at(routine, liters, 0).abs() * routine.volume.units * scale(routine, cycle)
+proof fn gap_shrinks(routine: Routine, initial: Ratio, liters: Int, cycle: Int) {
+  require has_limit(routine, initial, liters), cycle >= 0
+  claim gap_at(routine, initial, liters, cycle).abs() * (routine.volume.units + cycle)
+    <= gap_at(routine, initial, liters, 0).abs() * routine.volume.units
+      * scale(routine, initial, cycle)
   decreases cycle
 
   if cycle > 0 {
-    gap_shrinks(routine, liters, cycle - 1)
-    change_closes_gap(routine, liters, cycle)
+    gap_shrinks(routine, initial, liters, cycle - 1)
+    change_closes_gap(routine, initial, liters, cycle)
     one_more_change(
-      before: gap_at(routine, liters, cycle - 1),
+      before: gap_at(routine, initial, liters, cycle - 1),
       kept: routine.volume.units - liters * 1_000_000,
       volume: routine.volume.units,
       cycle: cycle,
-      bound: gap_at(routine, liters, 0).abs() * routine.volume.units * scale(routine, cycle - 1),
+      bound: gap_at(routine, initial, liters, 0).abs() * routine.volume.units
+        * scale(routine, initial, cycle - 1),
     )
   }
 }
 
-proof fn change_closes_gap(routine: Routine, liters: Int, cycle: Int) {
-  require has_limit(routine, liters), cycle >= 1
-  claim gap_at(routine, liters, cycle)
-    == gap_at(routine, liters, cycle - 1) * (routine.volume.units - liters * 1_000_000)
+proof fn change_closes_gap(routine: Routine, initial: Ratio, liters: Int, cycle: Int) {
+  require has_limit(routine, initial, liters), cycle >= 1
+  claim gap_at(routine, initial, liters, cycle)
+    == gap_at(routine, initial, liters, cycle - 1) * (routine.volume.units - liters * 1_000_000)
 }
 
 proof fn one_more_change(before: Int, kept: Int, volume: Int, cycle: Int, bound: Int) {
@@ -159,24 +168,25 @@ proof fn moving_keeps_order(low: Ratio, high: Ratio, count: Int, parts: Int) {
 }
 
 // With no change, each cycle adds at least a femtogram.
-proof fn piles_up(routine: Routine) {
-  require routine.production > 0
-  claim rises_without_limit(routine, 0)
+proof fn piles_up(routine: Routine, initial: Ratio) {
+  require initial.top >= 0, initial.bottom > 0, routine.production > 0
+  claim rises_without_limit(routine, initial, 0)
 
   prove every amount: Unlimited {
     any cycle: Unlimited {
-      nitrate_at_start(routine, 0, cycle.value) > amount.value * scale(routine, cycle.value)
+      nitrate_at_start(routine, initial, 0, cycle.value)
+        > amount.value * scale(routine, initial, cycle.value)
     }
   } by {
     late = Unlimited { value: max(amount.value, 0) + 1 }
-    gains_each_cycle(routine, late.value)
+    gains_each_cycle(routine, initial, late.value)
   }
 }
 
-proof fn gains_each_cycle(routine: Routine, cycle: Int) {
-  require routine.production > 0, cycle >= 0
-  claim nitrate_at_start(routine, 0, cycle) >= cycle * scale(routine, cycle)
+proof fn gains_each_cycle(routine: Routine, initial: Ratio, cycle: Int) {
+  require initial.top >= 0, initial.bottom > 0, routine.production > 0, cycle >= 0
+  claim nitrate_at_start(routine, initial, 0, cycle) >= cycle * scale(routine, initial, cycle)
   decreases cycle
 
-  if cycle > 0 { gains_each_cycle(routine, cycle - 1) }
+  if cycle > 0 { gains_each_cycle(routine, initial, cycle - 1) }
 }

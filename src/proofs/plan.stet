@@ -12,51 +12,64 @@ spec fn exact_excess(routine: Routine, ceiling: Amount) -> Int {
     - routine.replacement.units * routine.volume.units
 }
 
-spec fn starts_safely(routine: Routine, ceiling: Amount, liters: Int, cycle: Int) -> Bool {
-  nitrate_at_start(routine, liters, cycle) <= least_room(routine, ceiling) * scale(routine, cycle)
+spec fn starts_safely(
+  routine: Routine,
+  initial: Ratio,
+  ceiling: Amount,
+  liters: Int,
+  cycle: Int,
+) -> Bool {
+  nitrate_at_start(routine, initial, liters, cycle)
+    <= least_room(routine, ceiling) * scale(routine, initial, cycle)
 }
 
 // Two comparisons decide the tank's whole future.
-proof fn decides_the_future(routine: Routine, ceiling: Amount, liters: Int) {
-  require fits(routine, liters)
-  claim holds_forever(routine, ceiling, liters)
-    == (starts_safely(routine, ceiling, liters, 0) and keeps_up(routine, ceiling, liters))
+proof fn decides_the_future(routine: Routine, initial: Ratio, ceiling: Amount, liters: Int) {
+  require initial.top >= 0, initial.bottom > 0, fits(routine, liters)
+  claim holds_forever(routine, initial, ceiling, liters)
+    == (starts_safely(routine, initial, ceiling, liters, 0) and keeps_up(routine, ceiling, liters))
 
-  if holds_forever(routine, ceiling, liters) {
-    holding_starts_safely(routine, ceiling, liters, 0)
+  if holds_forever(routine, initial, ceiling, liters) {
+    holding_starts_safely(routine, initial, ceiling, liters, 0)
     if not keeps_up(routine, ceiling, liters) {
       // By this cycle, nitrate would have crept past the allowance.
       late = least_room(routine, ceiling) * routine.volume.units + 1
-      creeps_up(routine, ceiling, liters, late)
-      holding_starts_safely(routine, ceiling, liters, late)
+      creeps_up(routine, initial, ceiling, liters, late)
+      holding_starts_safely(routine, initial, ceiling, liters, late)
     }
-  } else if starts_safely(routine, ceiling, liters, 0) and keeps_up(routine, ceiling, liters) {
+  } else if starts_safely(routine, initial, ceiling, liters, 0)
+      and keeps_up(routine, ceiling, liters) {
     prove every when: When {
       if when.cycle >= 0 and 0 <= when.day <= routine.change_every {
-        not is_over(routine, ceiling, liters, when.cycle, when.day)
+        not is_over(routine, initial, ceiling, liters, when.cycle, when.day)
       }
     } by {
-      stays_safe(routine, ceiling, liters, when.cycle)
-      safe_start_holds(routine, ceiling, liters, when.cycle, when.day)
+      stays_safe(routine, initial, ceiling, liters, when.cycle)
+      safe_start_holds(routine, initial, ceiling, liters, when.cycle, when.day)
     }
   }
 }
 
-proof fn decides_every_change(routine: Routine, ceiling: Amount) {
+proof fn decides_every_change(routine: Routine, initial: Ratio, ceiling: Amount) {
+  require initial.top >= 0, initial.bottom > 0
   claim every liters: Int {
     if fits(routine, liters) {
-      holds_forever(routine, ceiling, liters)
-        == (starts_safely(routine, ceiling, liters, 0) and keeps_up(routine, ceiling, liters))
+      holds_forever(routine, initial, ceiling, liters)
+        == (starts_safely(routine, initial, ceiling, liters, 0)
+          and keeps_up(routine, ceiling, liters))
     }
   } by {
-    decides_the_future(routine, ceiling, liters)
+    decides_the_future(routine, initial, ceiling, liters)
   }
 }
 
-proof fn decides_one_cycle(routine: Routine, ceiling: Amount, concentration: Amount) {
-  claim overshoots_from(routine, ceiling, concentration)
-    == (concentration.units * routine.volume.units > least_room(routine, ceiling))
-  claim if concentration > ceiling { overshoots_from(routine, ceiling, concentration) }
+proof fn decides_one_cycle(routine: Routine, start: Ratio, ceiling: Amount) {
+  require start.bottom > 0
+  claim overshoots_from(routine, start, ceiling)
+    == (start.top > least_room(routine, ceiling) * start.bottom)
+  claim if start.top > tankful(routine, ceiling).top * start.bottom {
+    overshoots_from(routine, start, ceiling)
+  }
 
   // If any day is over the ceiling, so is one of the two peak evenings.
   prove every day in 0..=routine.change_every {
@@ -92,46 +105,60 @@ proof fn rounds_to_least(made: Int, excess: Int, volume: Int, needed: Int) {
   }
 }
 
-proof fn safe_start_holds(routine: Routine, ceiling: Amount, liters: Int, cycle: Int, day: Int) {
-  require starts_safely(routine, ceiling, liters, cycle), 0 <= day <= routine.change_every
-  claim not is_over(routine, ceiling, liters, cycle, day)
+proof fn safe_start_holds(
+  routine: Routine,
+  initial: Ratio,
+  ceiling: Amount,
+  liters: Int,
+  cycle: Int,
+  day: Int,
+) {
+  require initial.bottom > 0, 0 <= day <= routine.change_every
+  require starts_safely(routine, initial, ceiling, liters, cycle)
+  claim not is_over(routine, initial, ceiling, liters, cycle, day)
 
   no_day_is_tighter(routine, ceiling, day)
 }
 
-proof fn holding_starts_safely(routine: Routine, ceiling: Amount, liters: Int, cycle: Int) {
-  require holds_forever(routine, ceiling, liters), cycle >= 0
-  claim starts_safely(routine, ceiling, liters, cycle)
+proof fn holding_starts_safely(
+  routine: Routine,
+  initial: Ratio,
+  ceiling: Amount,
+  liters: Int,
+  cycle: Int,
+) {
+  require holds_forever(routine, initial, ceiling, liters), cycle >= 0
+  claim starts_safely(routine, initial, ceiling, liters, cycle)
 
   scheduled = When { cycle, day: last_scheduled_top_off(routine) }
   last = When { cycle, day: routine.change_every }
-  prove not is_over(routine, ceiling, liters, scheduled.cycle, scheduled.day)
-  prove not is_over(routine, ceiling, liters, last.cycle, last.day)
+  prove not is_over(routine, initial, ceiling, liters, scheduled.cycle, scheduled.day)
+  prove not is_over(routine, initial, ceiling, liters, last.cycle, last.day)
 }
 
-proof fn stays_safe(routine: Routine, ceiling: Amount, liters: Int, cycle: Int) {
-  require fits(routine, liters), cycle >= 0
-  require starts_safely(routine, ceiling, liters, 0), keeps_up(routine, ceiling, liters)
-  claim starts_safely(routine, ceiling, liters, cycle)
+proof fn stays_safe(routine: Routine, initial: Ratio, ceiling: Amount, liters: Int, cycle: Int) {
+  require initial.bottom > 0, fits(routine, liters), cycle >= 0
+  require starts_safely(routine, initial, ceiling, liters, 0), keeps_up(routine, ceiling, liters)
+  claim starts_safely(routine, initial, ceiling, liters, cycle)
   decreases cycle
 
-  if cycle > 0 { stays_safe(routine, ceiling, liters, cycle - 1) }
+  if cycle > 0 { stays_safe(routine, initial, ceiling, liters, cycle - 1) }
 }
 
 // While a change that falls short holds the ceiling, each cycle gains at least 1 / volume.
-proof fn creeps_up(routine: Routine, ceiling: Amount, liters: Int, cycle: Int) {
-  require fits(routine, liters), cycle >= 0
-  require holds_forever(routine, ceiling, liters), not keeps_up(routine, ceiling, liters)
-  claim nitrate_at_start(routine, liters, cycle) * routine.volume.units
-    >= cycle * scale(routine, cycle)
+proof fn creeps_up(routine: Routine, initial: Ratio, ceiling: Amount, liters: Int, cycle: Int) {
+  require initial.top >= 0, initial.bottom > 0, fits(routine, liters), cycle >= 0
+  require holds_forever(routine, initial, ceiling, liters), not keeps_up(routine, ceiling, liters)
+  claim nitrate_at_start(routine, initial, liters, cycle) * routine.volume.units
+    >= cycle * scale(routine, initial, cycle)
   decreases cycle
 
   if cycle > 0 {
-    creeps_up(routine, ceiling, liters, cycle - 1)
-    holding_starts_safely(routine, ceiling, liters, cycle - 1)
+    creeps_up(routine, initial, ceiling, liters, cycle - 1)
+    holding_starts_safely(routine, initial, ceiling, liters, cycle - 1)
     change_falls_short(
-      start: nitrate_at_start(routine, liters, cycle - 1),
-      unit: scale(routine, cycle - 1),
+      start: nitrate_at_start(routine, initial, liters, cycle - 1),
+      unit: scale(routine, initial, cycle - 1),
       limit: least_room(routine, ceiling),
       made: produced(routine, routine.change_every),
       volume: routine.volume.units,
