@@ -80,17 +80,39 @@ pub fn smallest_change(routine: Routine, ceiling: Amount) -> Plan {
 }
 
 // A change removes its share of the excess, and has to remove all that the cycle made.
-fn liters_to_keep_up(routine: Routine, ceiling: Amount) -> Int {
+pub fn liters_to_keep_up(routine: Routine, ceiling: Amount) -> Int {
   proved require routine.production > 0
   proved require routine.replacement.units * routine.volume.units <= least_room(routine, ceiling)
   claim result >= 1 and (result - 1) * million < routine.volume.units
   claim every liters: Int { keeps_up(routine, ceiling, liters) == (liters >= result) }
 
-  made = made_in(routine, routine.change_every)
-  removable = excess(routine, ceiling)
-  needed = made.mul_int(routine.volume.units).div_rounded(removable.mul_int(million), :ceiling)
-    else never  // The excess is at least what a cycle makes.
-  proof rounds_to_least(made.value(), removable.value(), routine.volume.units, needed.value())
+  liters_to_remove(routine, made_in(routine, routine.change_every), excess(routine, ceiling))
+}
+
+// Returns the smallest change that takes this full tank down to its allowance.
+pub fn liters_to_get_down(routine: Routine, tank: Tank, ceiling: Amount) -> Int {
+  proved require tank.nitrate.top() > least_room(routine, ceiling) * tank.nitrate.bottom()
+  proved require routine.replacement.units * routine.volume.units <= least_room(routine, ceiling)
+
+  // These have the same denominator, so it cancels out.
+  unwanted = tank.nitrate.plus(allowance(routine, ceiling).neg())
+  removable = tank.nitrate.plus(full_tank_at(routine, routine.replacement).neg())
+  liters_to_remove(routine, unwanted.numerator, removable.numerator)
+}
+
+// Returns the smallest change that removes `unwanted`, if changing all the water removes
+// `removable`.
+fn liters_to_remove(routine: Routine, unwanted: Integer, removable: Integer) -> Int {
+  proved require 0 < unwanted.value() <= removable.value()
+  claim result >= 1 and (result - 1) * million < routine.volume.units
+  claim every liters: Int {
+    (removable.value() * (liters * million) >= unwanted.value() * routine.volume.units)
+      == (liters >= result)
+  }
+
+  needed = unwanted.mul_int(routine.volume.units).div_rounded(removable.mul_int(million), :ceiling)
+    else never  // There's something to remove.
+  proof rounds_to_least(unwanted.value(), removable.value(), routine.volume.units, needed.value())
   needed.to_int() else never  // Changing all the water is enough.
 }
 
@@ -128,7 +150,7 @@ pub proof fn long_run_peak_agrees(
 }
 
 // Returns true if a cycle that starts with this tank's nitrate stays at or below the ceiling.
-fn is_safe_start(routine: Routine, start: Tank, ceiling: Amount) -> Bool {
+pub fn is_safe_start(routine: Routine, start: Tank, ceiling: Amount) -> Bool {
   claim result == (start.nitrate.top() <= least_room(routine, ceiling) * start.nitrate.bottom())
 
   not start.nitrate.exceeds(Fraction.whole(allowance(routine, ceiling)))

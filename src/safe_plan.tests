@@ -1,0 +1,42 @@
+import ./samples { usual }
+
+// A week can start at 30.2 mg/L, and it takes 22 L to get back there.
+const high = Routine { ..usual, nitrate: 80 }
+expect safe_plan(high, 40, 30) == :plan([30, 30, 30, 10], 22)
+expect safe_plan(high, 40, 100) == :plan([67], 22)
+expect safe_plan(high, 40, 21) == :impossible(:needs_larger_changes)
+expect safe_plan(usual, 40, 22) == :plan([], 22)
+
+// A tank that starts right at its allowance needs no catch-up, and a change may end right on it.
+expect safe_plan(Routine { ..usual, nitrate: 30.2 }, 40, 30) == :plan([], 22)
+expect safe_plan(Routine { ..usual, nitrate: 30.200001 }, 40, 30) == :plan([1], 22)
+expect safe_plan(Routine { ..usual, nitrate: 41 }, 40, 30) == :plan([30], 22)
+expect safe_plan(Routine { ..usual, nitrate: 41.000001 }, 40, 30) == :plan([30, 4], 22)
+
+// With nothing made, bad water only matters if the tank has to catch up.
+const unstocked = Routine { ..usual, production: 0, evaporation: 0, replacement: 50 }
+expect safe_plan(unstocked, 40, 30) == :plan([], 0)
+expect safe_plan(Routine { ..unstocked, nitrate: 45 }, 40, 30) == :impossible(:replacement_too_high)
+
+// With water that's right at the ceiling, only changing all of it ever gets there.
+expect safe_plan(Routine { ..unstocked, nitrate: 80 }, 50, 99) == :impossible(:too_many_changes)
+expect safe_plan(Routine { ..unstocked, nitrate: 80 }, 50, 100) == :plan([100], 0)
+
+// Daily changes of 20 L settle right at the allowance, so they hold it but never get down to it.
+const daily = Routine {
+  ..usual,
+  production: 700,
+  evaporation: 0,
+  change_every: 1,
+  top_off_every: 1,
+}
+
+expect safe_plan(Routine { ..daily, nitrate: 33 }, 40, 20) == :plan([], 20)
+expect safe_plan(Routine { ..daily, nitrate: 42 }, 40, 20) == :impossible(:too_many_changes)
+
+test "a catch-up may have 60 changes, and no more" {
+  // Sixty changes of 1 L leave 54.715664… of 100 mg/L.
+  routine = Routine { ..unstocked, nitrate: 100, replacement: 0 }
+  expect safe_plan(routine, 54.715665, 1) == :plan(List.filled(60, Size(1)), 0)
+  expect safe_plan(routine, 54.715664, 1) == :impossible(:too_many_changes)
+}
