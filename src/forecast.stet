@@ -1,4 +1,4 @@
-// Follows a tank through its routine, one day at a time.
+// Follows a tank through its catch-up and its routine, one day at a time.
 import ./model { Ratio, fits, is_over, nitrate_on, scale, water_on }
 import ./routine { Amount, Routine }
 import ./tank { Tank }
@@ -116,3 +116,32 @@ pub fn Forecast.next_day(edit self) -> Day {
 
   day
 }
+
+// Takes a full tank through a day of its catch-up. Day 0 is today, so no time passes before its
+// change.
+pub fn catch_up_day(edit tank: Tank, routine: Routine, number: Size, liters: Size) -> Day {
+  require tank.water == routine.volume, liters <= routine.largest_change()
+
+  if number > 0 {
+    tank.produce(routine.production)
+    tank.evaporate(routine.evaporation)
+  }
+
+  evening = tank
+  tank.top_off(routine.volume)
+  topped_off = tank
+  tank.change_water(liters, routine.replacement)
+  Day { evening, topped_off, changed: tank }
+}
+
+// Returns the tank that a catch-up leaves, which is today's if it has no changes.
+pub fn tank_after(routine: Routine, catch_up: [Size]) -> Tank {
+  require catch_up.all(liters => liters <= routine.largest_change())
+
+  var tank = Tank.today(routine)
+  for number, liters in catch_up { _ = catch_up_day(edit tank, routine, number, liters) }
+  tank
+}
+
+// Returns the day that the routine counts from, which is that of the catch-up's last change.
+pub fn start_day(catch_up: [Size]) -> Size { max(catch_up.size - 1, 0) }

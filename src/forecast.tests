@@ -39,3 +39,17 @@ test "a routine can start from a tank that isn't today's" {
   var forecast = Forecast(usual, start, 22)
   expect is_near(5850.0 / 99.0, in_mg_per_liter(forecast.next_day().evening.concentration()))
 }
+
+test "a catch-up starts today, and tops off before each later change" {
+  routine = Routine { ..usual, nitrate: 80 }
+  var tank = Tank.today(routine)
+  expect catch_up_day(edit tank, routine, 0, 30).evening == Tank.today(routine)
+  expect is_near(57.5, in_mg_per_liter(tank.concentration()))
+
+  expect catch_up_day(edit tank, routine, 1, 30).evening.water == 99
+  expect is_near(42.45, in_mg_per_liter(tank.concentration()))
+  expect tank == tank_after(routine, [30, 30])
+}
+
+expect tank_after(usual, []) == Tank.today(usual)
+expect start_day([]) == 0 and start_day([8]) == 0 and start_day([30, 30, 30, 10]) == 3

@@ -1,4 +1,6 @@
-import ./samples { usual }
+import ./forecast { tank_after }
+import ./plan { is_enough }
+import ./samples { Sample, usual }
 
 // A week can start at 30.2 mg/L, and it takes 22 L to get back there.
 const high = Routine { ..usual, nitrate: 80 }
@@ -39,4 +41,38 @@ test "a catch-up may have 60 changes, and no more" {
   routine = Routine { ..unstocked, nitrate: 100, replacement: 0 }
   expect safe_plan(routine, 54.715665, 1) == :plan(List.filled(60, Size(1)), 0)
   expect safe_plan(routine, 54.715664, 1) == :impossible(:too_many_changes)
+}
+
+// Returns true if some routine of up to `safe` liters holds the ceiling after this catch-up.
+fn works(routine: Routine, ceiling: Amount, safe: Size, catch_up: [Size]) -> Bool {
+  start = tank_after(routine, catch_up)
+  for liters in 0..=safe {
+    if is_enough(routine, start, ceiling, liters) { return true }
+  }
+
+  false
+}
+
+test "no catch-up that's drawn beats the plan" (sample: Sample, level: u8, size: u8, drawn: [u8]) {
+  base = sample.routine()
+  if base.largest_change() == 0 { return }
+
+  // Most of these tanks start too high.
+  ceiling = Amount(level % 30)
+  routine = Routine { ..base, nitrate: base.nitrate * 5 }
+  safe = Int(size) % routine.largest_change() + 1
+  rival = drawn.first_items(60).map(less => Size(safe - Int(less) % (safe + 1)))
+  :plan(catch_up, liters) = safe_plan(routine, ceiling, safe) else {
+    expect not works(routine, ceiling, safe, rival)
+    return
+  }
+
+  expect liters <= safe and catch_up.all(change => change <= safe)
+  expect is_enough(routine, tank_after(routine, catch_up), ceiling, liters)
+  expect rival.size >= catch_up.size or not works(routine, ceiling, safe, rival)
+  if catch_up.size > 0 {
+    var smaller = copy catch_up
+    smaller[smaller.size - 1] -= 1
+    expect not works(routine, ceiling, safe, smaller)
+  }
 }
