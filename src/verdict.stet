@@ -6,9 +6,11 @@ import ./cycle {
   long_run_peak, peak_from,
 }
 import ./figures { every_so_many, figure_below, level, plain, reaches_figure }
+import ./forecast { start_day, tank_after }
 import ./model { Ratio, figure, holds_forever, is_peak, last_digit, tankful }
 import ./plan { Obstacle, Plan, is_enough }
 import ./routine { Amount, Count, Routine }
+import ./safe_plan { SafePlan, Shortfall, max_catch_up_changes }
 import ./tank { Tank }
 
 // `chosen` is a change that the keeper asked about.
@@ -34,25 +36,74 @@ pub fn verdict(routine: Routine, ceiling: Amount, plan: Plan, chosen: Size?) -> 
   claim if plan is :impossible(_) { explanation(_, _, _) called }
   claim if chosen is some(liters) { outlook(_, _, _, liters) called }
 
-  goal = "nitrate at or below {plain(ceiling)} mg/L"
-  var lines = List<Text>(), compared = List<Size>()
   match plan {
-    :change(0) => {
-      lines.push("No water change is needed to keep {goal}.")
-      compared = [0]
-    }
-    :change(liters) => {
-      schedule = every_so_many(routine.change_every)
-      lines.push("Change {liters} L {schedule}. That's the least that keeps {goal}.")
-      compared = [liters, liters - 1]
-    }
+    :change(liters) => advice(routine, Tank.today(routine), ceiling, liters, chosen)
     :impossible(obstacle) => {
-      lines.push("No water change can keep {goal}.")
+      var lines: List<Text> = ["No water change can keep {goal(ceiling)}."]
       lines.append(explanation(routine, ceiling, obstacle))
-      if chosen is none {
-        lines.push("The forecast shows the largest change, and isn't advice.")
-      }
+      lines.push(closing_line(routine, ceiling, chosen))
+      lines.join("\n  ")
     }
+  }
+}
+
+// The verdict for a keeper who gave a safe change.
+pub fn safe_verdict(
+  routine: Routine,
+  ceiling: Amount,
+  safe: Count,
+  plan: SafePlan,
+  chosen: Size?,
+) -> Text {
+  require (chosen else 0) <= safe <= routine.largest_change()
+  require if plan is :plan(catch_up, liters) {
+    liters <= safe and catch_up.all(change => change <= safe)
+  }
+
+  match plan {
+    :plan(catch_up, liters) => {
+      start = tank_after(routine, catch_up)
+      "{catch_up_advice(catch_up)}{advice(routine, start, ceiling, liters, chosen)}"
+    }
+    :impossible(shortfall) => {
+      var lines: List<Text> = ["There's no plan with changes of up to {safe} L."]
+      lines.push(reason(routine, ceiling, shortfall))
+      lines.push(closing_line(routine, ceiling, chosen))
+      lines.join("\n  ")
+    }
+  }
+}
+
+fn goal(ceiling: Amount) -> Text { "nitrate at or below {plain(ceiling)} mg/L" }
+
+// Returns the lines that come before the routine's advice, if there's a catch-up.
+fn catch_up_advice(catch_up: [Size]) -> Text {
+  last = catch_up.last() else return ""
+  day = start_day(catch_up)
+  changes = if day == 0 {
+    "{last} L today"
+  } else {
+    "{catch_up[0]} L a day from today, ending with {last} L on day {day}"
+  }
+
+  "Catch up first: change {changes}.\nThen, counting from day {day}:\n"
+}
+
+// Recommends `least`, and compares it with one liter less and with the keeper's own change.
+fn advice(routine: Routine, start: Tank, ceiling: Amount, least: Size, chosen: Size?) -> Text {
+  require least <= routine.largest_change(), (chosen else 0) <= routine.largest_change()
+
+  claim least > 0 or result.starts_with("No water change is needed ")
+  claim least == 0 or result.starts_with("Change {least} L ")
+  claim if chosen is some(liters) { outlook(_, _, _, liters) called }
+
+  var lines = List<Text>(), compared: List<Size> = [least]
+  if least == 0 {
+    lines.push("No water change is needed to keep {goal(ceiling)}.")
+  } else {
+    schedule = every_so_many(routine.change_every)
+    lines.push("Change {least} L {schedule}. That's the least that keeps {goal(ceiling)}.")
+    compared.push(least - 1)
   }
 
   if chosen is some(liters) { compared.push_unique(liters) }
@@ -61,10 +112,30 @@ pub fn verdict(routine: Routine, ceiling: Amount, plan: Plan, chosen: Size?) -> 
       outlook(_, _, _, asked) called
     }
 
-    lines.push(outlook(routine, Tank.today(routine), ceiling, liters))
+    lines.push(outlook(routine, start, ceiling, liters))
   }
 
   lines.join("\n  ")
+}
+
+// Says what the table showed, when there's nothing to recommend.
+fn closing_line(routine: Routine, ceiling: Amount, chosen: Size?) -> Text {
+  require (chosen else 0) <= routine.largest_change()
+
+  liters = chosen else return "The forecast shows the largest change, and isn't advice."
+  outlook(routine, Tank.today(routine), ceiling, liters)
+}
+
+// Says why there's no safe plan.
+fn reason(routine: Routine, ceiling: Amount, shortfall: Shortfall) -> Text {
+  match shortfall {
+    :replacement_too_high => {
+      peak = peak_from(routine, routine.replacement)
+      "Even a tank of replacement water reaches {level(peak, ceiling)} mg/L in one cycle."
+    }
+    :needs_larger_changes => "The routine would need larger changes."
+    :too_many_changes => "Catching up would take more than {max_catch_up_changes} changes."
+  }
 }
 
 // Returns the reason, and then what the keeper could do about it.

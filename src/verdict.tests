@@ -62,3 +62,34 @@ test "each remedy that's offered removes the obstacle" (sample: Sample, headroom
 fn removes(obstacle: Obstacle, remedied: Routine, ceiling: Amount) -> Bool {
   smallest_change(remedied, ceiling) != :impossible(obstacle)
 }
+
+const high = Routine { ..usual, nitrate: 80 }
+
+test "a catch-up comes first, and each change is judged on the tank that it leaves" {
+  expect safe_verdict(high, 40, 30, :plan([30, 30, 30, 10], 22), 25).lines() == [
+    "Catch up first: change 30 L a day from today, ending with 10 L on day 3.",
+    "Then, counting from day 3:",
+    "Change 22 L every 7 days. That's the least that keeps nitrate at or below 40 mg/L.",
+    "  22 L holds the ceiling. In the long run, each cycle peaks at 39.59 mg/L.",
+    "  21 L goes over. In the long run, each cycle peaks at 41.22 mg/L.",
+    "  25 L holds the ceiling. In the long run, each cycle peaks at 35.49 mg/L.",
+  ]
+}
+
+expect catch_up_advice([8]) == "Catch up first: change 8 L today.\nThen, counting from day 0:\n"
+expect safe_verdict(usual, 40, 30, :plan([], 22), none) == verdict(usual, 40, :change(22), none)
+
+test "with no plan, the keeper's own change is judged on today's tank" {
+  expect safe_verdict(
+    Routine { ..high, nitrate: 1_000_000_000 },
+    40,
+    22,
+    :impossible(:too_many_changes),
+    22,
+  ).lines()
+    == [
+      "There's no plan with changes of up to 22 L.",
+      "  Catching up would take more than 60 changes.",
+      "  22 L goes over. In the long run, each cycle peaks at 39.59 mg/L.",
+    ]
+}
