@@ -1,30 +1,34 @@
 // The command: it reads the options, and prints the forecast and the verdict. It exits with 0 if
-// some change holds the ceiling, with 1 if none does, and with 2 for a bad option.
+// there's a plan that holds the ceiling, with 1 if there's none, and with 2 for a bad option.
 must only panic explicitly
 
 import cli
-import ./forecast { Forecast, is_change_number, is_evening_number }
+import ./forecast {
+  Forecast, catch_up_day, is_change_number, is_evening_number, start_day, tank_after,
+}
 import ./model { fits, holds_forever }
 import ./plan { Plan, smallest_change }
 import ./report
 import ./routine { Amount, Count, Routine, Volume, runs_dry }
+import ./safe_plan { safe_plan }
 import ./tank { Tank }
-import ./verdict { verdict }
+import ./verdict { safe_verdict, verdict }
 
 type Liters = Int where it >= 0, "can't be negative"
 
 // Forecasts aquarium nitrate, and finds the smallest water change that keeps it under a ceiling.
 data Options {
-  volume: Volume,         // water in the full tank
-  nitrate: Amount,        // nitrate in the full tank today (1 mg/L is 1 ppm)
-  production: Amount,     // nitrate made each day (the daily rise in mg/L times the volume)
-  evaporation: Amount,    // water lost each day
-  replacement: Amount,    // nitrate in the replacement water
-  every: Count,           // days between changes
-  ceiling: Amount,        // the most nitrate that you'll allow
+  volume: Volume,  // water in the full tank
+  nitrate: Amount,  // nitrate in the full tank today (1 mg/L is 1 ppm)
+  production: Amount,  // nitrate made each day (the daily rise in mg/L times the volume)
+  evaporation: Amount,  // water lost each day
+  replacement: Amount,  // nitrate in the replacement water
+  every: Count,  // days between changes
+  ceiling: Amount,  // the most nitrate that you'll allow
   top_off_every: Count?,  // days between top-offs (default: only just before each change)
-  change: Liters?,        // forecast with this many whole liters (default: the smallest that works)
-  cycles: Count = 4,      // how many cycles to forecast
+  change: Liters?,  // forecast with this many whole liters (default: the smallest that works)
+  safe_change: Count?,  // the most whole liters in one change (plans a catch-up, if one is needed)
+  cycles: Count = 4,  // how many cycles to forecast
 }
 
 Options is cli.Cli {
@@ -37,6 +41,7 @@ Options is cli.Cli {
   ceiling as "--ceiling MG/L",
   top_off_every as "--top-off-every DAYS",
   change as "--change LITERS",
+  safe_change as "--safe-change LITERS",
   cycles as "--cycles N"
 }
 
@@ -76,6 +81,24 @@ fn Options.routine(self) -> Routine {
   }
 }
 
+// Returns the most that one change may take, if the keeper gave a limit.
+fn Options.change_limit(self, routine: Routine) -> Count? {
+  claim succeeds
+    == (@safe_change is not some(limit) or fits(routine, limit) and (@change else 0) <= limit)
+  claim if succeeds { result == @safe_change }
+
+  liters = try @safe_change
+  if liters > routine.largest_change() {
+    fail cli.invalid("nitrate", "--safe-change is more than the tank holds")
+  }
+
+  if liters < (@change else 0) {
+    fail cli.invalid("nitrate", "--safe-change is less than --change")
+  }
+
+  liters
+}
+
 // Returns the change that the keeper asked to see, if any.
 fn Options.chosen_change(self, routine: Routine) -> Size? {
   claim succeeds == fits(routine, @change else 0)
@@ -105,15 +128,38 @@ fn change_to_show(routine: Routine, plan: Plan, chosen: Size?) -> Size {
   }
 }
 
-fn print_forecast(routine: Routine, start: Tank, liters: Size, cycles: Count, ceiling: Amount) {
+fn print_catch_up(routine: Routine, catch_up: [Size], ceiling: Amount) {
+  require catch_up.all(liters => liters <= routine.largest_change())
+
+  if catch_up.is_empty() { return }
+
+  Console.print(report.catch_up_heading())
+  var tank = Tank.today(routine)
+  for number, liters in catch_up {
+    day = catch_up_day(edit tank, routine, number, liters)
+    Console.print(report.table_row(number, day, liters, ceiling))
+  }
+
+  Console.print("")
+}
+
+// The rows are numbered from the day after `days_before`.
+fn print_forecast(
+  routine: Routine,
+  start: Tank,
+  days_before: Size,
+  liters: Size,
+  cycles: Count,
+  ceiling: Amount,
+) {
   require start.water == routine.volume, liters <= routine.largest_change()
 
   // The table has a row for each of the model's days, in order, under the right heading.
   claim before report.table_heading(changed) { changed == liters }
   claim before report.table_row(number, day, changed, limit) {
-    number == report.table_row.calls.size + 1
-      and is_evening_number(day.evening, routine, start.amount(), liters, number)
-      and is_change_number(day.changed, routine, start.amount(), liters, number)
+    number == days_before + report.table_row.calls.size + 1
+      and is_evening_number(day.evening, routine, start.amount(), liters, number - days_before)
+      and is_change_number(day.changed, routine, start.amount(), liters, number - days_before)
       and changed == liters
       and limit == ceiling
   }
@@ -122,41 +168,39 @@ fn print_forecast(routine: Routine, start: Tank, liters: Size, cycles: Count, ce
   claim after report.table_row(_, _, _, _) returned row { Console.print(row) called }
 
   Console.print(report.table_heading(liters))
-  var forecast = Forecast(routine, start, liters), number = 0
+  var forecast = Forecast(routine, start, liters), number: Int = days_before
   while forecast.cycles_done < cycles {
-    invariant number == forecast.cycles_done * routine.change_every + forecast.days_done
-    invariant number == report.table_row.calls.size and number <= cycles * routine.change_every
+    invariant number
+      == days_before + forecast.cycles_done * routine.change_every + forecast.days_done
+    invariant number == days_before + report.table_row.calls.size
+    invariant number <= days_before + cycles * routine.change_every
 
     number += 1
     Console.print(report.table_row(number, forecast.next_day(), liters, ceiling))
   }
 }
 
-fn main() -> u8 {
-  // The plan, the table and the verdict are all about the tank and the ceiling in the options.
-  claim before smallest_change(tank, ceiling) {
-    last cli.read<Options>(_, _, _, _, _) returned given
-      and given.describes(tank)
-      and ceiling == given.ceiling
-  }
+// Prints the forecast and the verdict for a keeper who gave no safe change, and returns the exit
+// code.
+fn advise(routine: Routine, ceiling: Amount, chosen: Size?, cycles: Count) -> u8 {
+  require (chosen else 0) <= routine.largest_change()
 
-  claim before print_forecast(tank, start, liters, cycles, ceiling) {
-    last smallest_change(tank, ceiling) returned advice
+  // The plan, the table and the verdict are all about this tank and this ceiling.
+  claim before smallest_change(tank, limit) { tank == routine and limit == ceiling }
+  claim before print_forecast(tank, start, days_before, liters, count, limit) {
+    last smallest_change(tank, limit) returned advice
       and start == Tank.today(tank)
-      and last cli.read<Options>(_, _, _, _, _) returned given
-      and cycles == given.cycles
-      and is_change_to_show(liters, tank, advice, given.change)
+      and days_before == 0
+      and count == cycles
+      and is_change_to_show(liters, tank, advice, chosen)
   }
 
-  claim before verdict(tank, ceiling, advice, asked) {
-    last smallest_change(tank, ceiling) returned advice
-      and last cli.read<Options>(_, _, _, _, _) returned given
-      and asked == given.change
+  claim before verdict(tank, limit, advice, asked) {
+    last smallest_change(tank, limit) returned advice and asked == chosen
   }
 
-  // Options that pass their checks get a plan, a table and a verdict, and the exit code follows the
-  // plan.
-  claim after Options.chosen_change(_, _) returned _ { smallest_change(_, _) called }
+  // There's a plan, a table and a verdict, and the exit code follows the plan.
+  claim smallest_change(_, _) called
   claim after verdict(_, _, _, _) returned text { Console.print("\n{text}") called }
   claim after smallest_change(_, _) returned _ {
     print_forecast called and verdict(_, _, _, _) called
@@ -167,22 +211,67 @@ fn main() -> u8 {
   }
 
   // Unless the keeper asks to see another change, a run that exits with 0 shows one that holds.
-  claim before print_forecast(tank, start, liters, _, ceiling) {
-    last cli.read<Options>(_, _, _, _, _) returned given
-      and (given.change is not none
-        or holds_forever(tank, start.amount(), ceiling, liters)
-        or last smallest_change returned :impossible(_))
+  claim before print_forecast(tank, start, _, liters, _, limit) {
+    chosen is not none
+      or holds_forever(tank, start.amount(), limit, liters)
+      or last smallest_change returned :impossible(_)
   }
+
+  plan = smallest_change(routine, ceiling)
+  shown = change_to_show(routine, plan, chosen)
+  print_forecast(routine, Tank.today(routine), 0, shown, cycles, ceiling)
+  Console.print("\n{verdict(routine, ceiling, plan, chosen)}")
+  if plan is :change(_) { 0 } else { 1 }
+}
+
+// Does the same for a keeper who gave one, and prints any catch-up first.
+fn advise_safely(
+  routine: Routine,
+  ceiling: Amount,
+  safe: Count,
+  chosen: Size?,
+  cycles: Count,
+) -> u8 {
+  require (chosen else 0) <= safe <= routine.largest_change()
+
+  plan = safe_plan(routine, ceiling, safe)
+  match plan {
+    :plan(catch_up, liters) => {
+      print_catch_up(routine, catch_up, ceiling)
+      start = tank_after(routine, catch_up)
+      print_forecast(routine, start, start_day(catch_up), chosen else liters, cycles, ceiling)
+    }
+    :impossible(_) =>
+      print_forecast(routine, Tank.today(routine), 0, chosen else safe, cycles, ceiling)
+  }
+
+  Console.print("\n{safe_verdict(routine, ceiling, safe, plan, chosen)}")
+  if plan is :plan(_, _) { 0 } else { 1 }
+}
+
+fn main() -> u8 {
+  // The advice is about the tank and the ceiling in the options.
+  claim before advise(tank, ceiling, asked, cycles) {
+    last cli.read<Options>(_, _, _, _, _) returned given
+      and given.describes(tank)
+      and ceiling == given.ceiling
+      and given.safe_change is none
+      and asked == given.change
+      and cycles == given.cycles
+  }
+
+  // Options that pass their checks get advice, which decides the exit code.
+  claim after Options.chosen_change(_, _) returned _ { advise called or advise_safely called }
+  claim every advise(_, _, _, _) returned code { result == code }
 
   options = cli.read<Options>("nitrate") catch e { return cli.report(e) }
   routine = options.routine() catch e { return cli.report(e) }
+  safe = options.change_limit(routine) catch e { return cli.report(e) }
   chosen = options.chosen_change(routine) catch e { return cli.report(e) }
 
-  plan = smallest_change(routine, options.ceiling)
-  shown = change_to_show(routine, plan, chosen)
-
-  Console.print("{report.summary(routine, options.ceiling)}\n")
-  print_forecast(routine, Tank.today(routine), shown, options.cycles, options.ceiling)
-  Console.print("\n{verdict(routine, options.ceiling, plan, chosen)}")
-  if plan is :change(_) { 0 } else { 1 }
+  Console.print("{report.summary(routine, options.ceiling, safe)}\n")
+  match safe {
+    none => advise(routine, options.ceiling, chosen, options.cycles)
+    some(liters) => advise_safely(routine, options.ceiling, liters, chosen, options.cycles)
+  }
 }

@@ -162,18 +162,175 @@ test "a peak that the table shows twice is quoted with its first day" with scena
   })
 }
 
-table BadOption   | options: Str                 | message: Str {
-  empty_tank      | "--volume 0"                 | "--volume: has to be more than 0"
-  negative        | "--production -1"            | "--production: can't be negative"
-  no_days         | "--every 0"                  | "--every: has to be at least 1"
-  no_top_off_days | "--top-off-every 0"          | "--top-off-every: has to be at least 1"
-  part_of_a_day   | "--every 1.5"                | "--every has to be an integer"
-  not_a_number    | "--nitrate NaN"              | "--nitrate has to be a number"
-  too_precise     | "--ceiling 0.0000001"        | "--ceiling has to be a number with at most 6 decimal places"
-  no_cycles       | "--cycles 0"                 | "--cycles: has to be at least 1"
-  negative_change | "--change -1"                | "--change: can't be negative"
-  change_too_big  | "--volume 99.9 --change 100" | "--change is more than the tank holds"
-  runs_dry        | "--volume 7"                 | "the tank would run dry"
+// Expects this exit code, and exactly these lines.
+fn expect_output(options: Str, exit_code: Int, printed: Str) {
+  expect nitrate(options) == CommandResult { exit_code, stdout: "{printed}\n" }
+}
+
+test "a tank that's too high catches up, and the routine counts on from there" with scenarios {
+  options = "--nitrate 80 --cycles 1 --safe-change 30"
+  printed = """
+    Tank:     100 L at 80 mg/L, with a ceiling of 40 mg/L
+    Each day: 100 mg of nitrate is made, and 1 L evaporates
+    Changes:  every 7 days, with water at 5 mg/L
+    Top-offs: just before each change
+    Safe:     up to 30 L in one change
+
+    Catch-up, from today:
+      Day   Water L  Nitrate mg     mg/L       Then
+        0    100.00     8000.00    80.00 OVER  change 30 L -> 57.50 OVER
+        1     99.00     5850.00    59.10 OVER  top off 1 L, change 30 L -> 42.45 OVER
+        2     99.00     4345.00    43.89 OVER  top off 1 L, change 30 L -> 31.92
+        3     99.00     3291.50    33.25       top off 1 L, change 10 L -> 30.13
+
+    Forecast with 22 L changes, at the end of each day:
+      Day   Water L  Nitrate mg     mg/L       Then
+        4     99.00     3112.35    31.44
+        5     98.00     3212.35    32.78
+        6     97.00     3312.35    34.15
+        7     96.00     3412.35    35.55
+        8     95.00     3512.35    36.98
+        9     94.00     3612.35    38.43
+       10     93.00     3712.35    39.92       top off 7 L, change 22 L -> 30.06
+
+    Catch up first: change 30 L a day from today, ending with 10 L on day 3.
+    Then, counting from day 3:
+    Change 22 L every 7 days. That's the least that keeps nitrate at or below 40 mg/L.
+      22 L holds the ceiling. In the long run, each cycle peaks at 39.59 mg/L.
+      21 L goes over. In the long run, each cycle peaks at 41.22 mg/L.
+    """
+  with_tool(() => expect_output(options, 0, printed))
+}
+
+test "one change today can be the whole catch-up, and --change doesn't alter it" with scenarios {
+  options = "--nitrate 35 --cycles 1 --top-off-every 3 --safe-change 25 --change 15"
+  printed = """
+    Tank:     100 L at 35 mg/L, with a ceiling of 40 mg/L
+    Each day: 100 mg of nitrate is made, and 1 L evaporates
+    Changes:  every 7 days, with water at 5 mg/L
+    Top-offs: every 3 days, and just before each change
+    Safe:     up to 25 L in one change
+
+    Catch-up, from today:
+      Day   Water L  Nitrate mg     mg/L       Then
+        0    100.00     3500.00    35.00       change 8 L -> 32.60
+
+    Forecast with 15 L changes, at the end of each day:
+      Day   Water L  Nitrate mg     mg/L       Then
+        1     99.00     3360.00    33.94
+        2     98.00     3460.00    35.31
+        3     97.00     3560.00    36.71       top off 3 L -> 35.60
+        4     99.00     3660.00    36.97
+        5     98.00     3760.00    38.37
+        6     97.00     3860.00    39.80       top off 3 L -> 38.60
+        7     99.00     3960.00    40.00       top off 1 L, change 15 L -> 34.41
+
+    Catch up first: change 8 L today.
+    Then, counting from day 0:
+    Change 21 L every 7 days. That's the least that keeps nitrate at or below 40 mg/L.
+      21 L holds the ceiling. In the long run, each cycle peaks at 38.73 mg/L.
+      20 L goes over. In the long run, each cycle peaks at 40.41 mg/L.
+      15 L goes over. In the long run, each cycle peaks at 52.24 mg/L.
+    """
+  with_tool(() => expect_output(options, 0, printed))
+}
+
+test "a tank that makes no nitrate needs no change once it has caught up" with scenarios {
+  options = "--volume 60.5 --nitrate 100 --production 0 --evaporation 0 --replacement 10 --every 2 --ceiling 20 --cycles 1 --safe-change 40"
+  printed = """
+    Tank:     60.5 L at 100 mg/L, with a ceiling of 20 mg/L
+    Each day: 0 mg of nitrate is made, and 0 L evaporates
+    Changes:  every 2 days, with water at 10 mg/L
+    Top-offs: just before each change
+    Safe:     up to 40 L in one change
+
+    Catch-up, from today:
+      Day   Water L  Nitrate mg     mg/L       Then
+        0     60.50     6050.00   100.00 OVER  change 40 L -> 40.50 OVER
+        1     60.50     2450.00    40.50 OVER  change 40 L -> 20.34 OVER
+        2     60.50     1230.17    20.34 OVER  change 2 L -> 20.00
+
+    Forecast with no water changes, at the end of each day:
+      Day   Water L  Nitrate mg     mg/L       Then
+        3     60.50     1209.50    20.00
+        4     60.50     1209.50    20.00
+
+    Catch up first: change 40 L a day from today, ending with 2 L on day 2.
+    Then, counting from day 2:
+    No water change is needed to keep nitrate at or below 20 mg/L.
+      0 L holds the ceiling. In the long run, each cycle peaks at 20.00 mg/L.
+    """
+  with_tool(() => expect_output(options, 0, printed))
+}
+
+test "there's no plan if replacement water goes over by itself" with scenarios {
+  options = "--nitrate 80 --replacement 39.5 --every 3 --cycles 1 --safe-change 50"
+  printed = """
+    Tank:     100 L at 80 mg/L, with a ceiling of 40 mg/L
+    Each day: 100 mg of nitrate is made, and 1 L evaporates
+    Changes:  every 3 days, with water at 39.5 mg/L
+    Top-offs: just before each change
+    Safe:     up to 50 L in one change
+
+    Forecast with 50 L changes, at the end of each day:
+      Day   Water L  Nitrate mg     mg/L       Then
+        1     99.00     8100.00    81.82 OVER
+        2     98.00     8200.00    83.68 OVER
+        3     97.00     8300.00    85.57 OVER  top off 3 L, change 50 L -> 61.25 OVER
+
+    There's no plan with changes of up to 50 L.
+      Even a tank of replacement water reaches 43.82 mg/L in one cycle.
+      The forecast shows the largest change, and isn't advice.
+    """
+  with_tool(() => expect_output(options, 1, printed))
+}
+
+test "there's no plan if catching up takes too long" with scenarios {
+  options = "--nitrate 160 --production 10 --evaporation 0 --replacement 0 --every 2 --cycles 1 --safe-change 2"
+  printed = """
+    Tank:     100 L at 160 mg/L, with a ceiling of 40 mg/L
+    Each day: 10 mg of nitrate is made, and 0 L evaporates
+    Changes:  every 2 days, with water at 0 mg/L
+    Top-offs: just before each change
+    Safe:     up to 2 L in one change
+
+    Forecast with 2 L changes, at the end of each day:
+      Day   Water L  Nitrate mg     mg/L       Then
+        1    100.00    16010.00   160.10 OVER
+        2    100.00    16020.00   160.20 OVER  change 2 L -> 157.00 OVER
+
+    There's no plan with changes of up to 2 L.
+      Catching up would take more than 60 changes.
+      The forecast shows the largest change, and isn't advice.
+    """
+  with_tool(() => expect_output(options, 1, printed))
+}
+
+test "a tank that needs no catch-up only gains a line in its summary" with scenarios {
+  with_tool(() => {
+    var lines = nitrate("").stdout.lines().map(line => Text(line))
+    lines.insert(4, "Safe:     up to 22 L in one change")
+    expect_output("--safe-change 22", 0, lines.join("\n"))
+  })
+}
+
+table BadOption   | options: Str                      | message: Str {
+  empty_tank      | "--volume 0"                      | "--volume: has to be more than 0"
+  negative        | "--production -1"                 | "--production: can't be negative"
+  no_days         | "--every 0"                       | "--every: has to be at least 1"
+  no_top_off_days | "--top-off-every 0"               | "--top-off-every: has to be at least 1"
+  part_of_a_day   | "--every 1.5"                     | "--every has to be an integer"
+  not_a_number    | "--nitrate NaN"                   | "--nitrate has to be a number"
+  too_precise     | "--ceiling 0.0000001"             | "--ceiling has to be a number with at most 6 decimal places"
+  no_cycles       | "--cycles 0"                      | "--cycles: has to be at least 1"
+  negative_change | "--change -1"                     | "--change: can't be negative"
+  change_too_big  | "--volume 99.9 --change 100"      | "--change is more than the tank holds"
+  runs_dry        | "--volume 7"                      | "the tank would run dry"
+  no_safe_change  | "--safe-change 0"                 | "--safe-change: has to be at least 1"
+  part_of_a_liter | "--safe-change 1.5"               | "--safe-change has to be an integer"
+  safe_too_big    | "--volume 99.9 --safe-change 100" | "--safe-change is more than the tank holds"
+  unsafe_change   | "--safe-change 30 --change 31"    | "--safe-change is less than --change"
+  unsafe_and_big  | "--safe-change 30 --change 101"   | "--safe-change is less than --change"
 }
 
 test "a bad option is refused with a reason" with scenarios {

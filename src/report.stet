@@ -1,13 +1,13 @@
-// Writes the summary of the routine, and the daily table.
+// Writes the summary of the routine, and the daily tables.
 part proofs/report
 
 import ./figures { every_so_many, plain }
 import ./forecast { Day }
-import ./routine { Amount, Routine }
+import ./routine { Amount, Count, Routine }
 import ./tank { Tank }
 
 // Says what the forecast assumes, with units, so that a mistaken option gets noticed.
-pub fn summary(routine: Routine, ceiling: Amount) -> Text {
+pub fn summary(routine: Routine, ceiling: Amount, safe: Count?) -> Text {
   top_offs = if routine.top_off_every == routine.change_every {
     ""
   } else {
@@ -17,11 +17,12 @@ pub fn summary(routine: Routine, ceiling: Amount) -> Text {
   tank = "{plain(routine.volume)} L at {plain(routine.nitrate)} mg/L"
   production = "{plain(routine.production)} mg of nitrate is made"
   changes = every_so_many(routine.change_every)
+  limit = if safe is some(liters) { "\nSafe:     up to {liters} L in one change" } else { "" }
   """
     Tank:     {tank}, with a ceiling of {plain(ceiling)} mg/L
     Each day: {production}, and {plain(routine.evaporation)} L evaporates
     Changes:  {changes}, with water at {plain(routine.replacement)} mg/L
-    Top-offs: {top_offs}just before each change
+    Top-offs: {top_offs}just before each change{limit}
     """
 }
 
@@ -32,8 +33,14 @@ pub fn table_heading(liters: Size) -> Text {
   title = if liters == 0 { "no water changes" } else { "{liters} L changes" }
   """
     Forecast with {title}, at the end of each day:
-    {columns("Day", "Water L", "Nitrate mg", "mg/L")}       Then
+    {column_names()}
     """
+}
+
+pub fn catch_up_heading() -> Text { "Catch-up, from today:\n{column_names()}" }
+
+fn column_names() -> Text {
+  "{columns("Day", "Water L", "Nitrate mg", "mg/L")}       Then"
 }
 
 pub fn table_row(number: Int, day: Day, liters: Size, ceiling: Amount) -> Text {
