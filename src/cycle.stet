@@ -176,12 +176,7 @@ fn passes_by(routine: Routine, limit: Fraction, day: Count) -> Bool {
   require day <= routine.change_every
   claim result == is_above_by(routine, limit.ratio(), day)
 
-  cut_short = Routine {
-    ..routine,
-    change_every: day,
-    top_off_every: min(routine.top_off_every, day),
-  }
-
+  cut_short = routine.shortened(day)
   highest = peak_from(cut_short, routine.nitrate)
   proof peak_so_far_decides(routine, cut_short, highest.ratio(), limit.ratio())
   highest.exceeds(limit)

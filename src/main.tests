@@ -314,6 +314,47 @@ test "a tank that needs no catch-up only gains a line in its summary" with scena
   })
 }
 
+test "with no plan, the longest interval that would give one is named" with scenarios {
+  options = "--replacement 28 --cycles 1 --safe-change 30"
+  printed = """
+    Tank:     100 L at 20 mg/L, with a ceiling of 40 mg/L
+    Each day: 100 mg of nitrate is made, and 1 L evaporates
+    Changes:  every 7 days, with water at 28 mg/L
+    Top-offs: just before each change
+    Safe:     up to 30 L in one change
+
+    Forecast with 30 L changes, at the end of each day:
+      Day   Water L  Nitrate mg     mg/L       Then
+        1     99.00     2100.00    21.22
+        2     98.00     2200.00    22.45
+        3     97.00     2300.00    23.72
+        4     96.00     2400.00    25.00
+        5     95.00     2500.00    26.32
+        6     94.00     2600.00    27.66
+        7     93.00     2700.00    29.04       top off 7 L, change 30 L -> 27.30
+
+    There's no plan with changes of up to 30 L.
+      The routine would need larger changes.
+      Changing every 3 days would give one.
+      The forecast shows the largest change, and isn't advice.
+    """
+  with_tool(() => expect_output(options, 1, printed))
+}
+
+test "a shorter interval is offered whatever stands in the way" with scenarios {
+  with_tool(() => {
+    expect verdict_for("--replacement 38 --safe-change 100").1[1..3] == [
+      "Even a tank of replacement water reaches 48.39 mg/L in one cycle.",
+      "Changing every day would give one.",
+    ]
+
+    // Sixty changes leave 3,971.4 mg, so there's room for two days' nitrate but not for three.
+    slow = "--nitrate 122 --production 10 --evaporation 0 --replacement 0 --safe-change 2"
+    expect verdict_for(slow).1[1..3]
+      == ["Catching up would take more than 60 changes.", "Changing every 2 days would give one."]
+  })
+}
+
 table BadOption   | options: Str                      | message: Str {
   empty_tank      | "--volume 0"                      | "--volume: has to be more than 0"
   negative        | "--production -1"                 | "--production: can't be negative"

@@ -26,6 +26,13 @@ pub data Routine {
 // Returns the most whole liters that can be taken out of the full tank.
 pub fn Routine.largest_change(self) -> Size { @volume.units / million }
 
+// Returns this routine with its changes fewer days apart.
+pub fn Routine.shortened(self, days: Count) -> Routine {
+  require days <= @change_every
+
+  Routine { ..self, change_every: days, top_off_every: min(@top_off_every, days) }
+}
+
 // Returns true if all the water would be gone after this many days without a top-off.
 pub fn runs_dry(volume: Volume, evaporation: Amount, days: Count) -> Bool {
   i128(evaporation.units) * days >= volume.units

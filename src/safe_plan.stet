@@ -35,6 +35,24 @@ pub fn safe_plan(routine: Routine, ceiling: Amount, safe: Count) -> SafePlan {
   :plan(catch_up, liters)
 }
 
+// Returns the most days between changes, short of the routine's own, that would give a plan.
+pub fn longest_interval(routine: Routine, ceiling: Amount, safe: Count) -> Count? {
+  require safe <= routine.largest_change()
+
+  // A plan still works if its cycles are made shorter, so search by halves.
+  var short_enough: Int = 0, too_long: Int = routine.change_every
+  while too_long - short_enough > 1 {
+    middle = short_enough + (too_long - short_enough) / 2
+    if safe_plan(routine.shortened(middle), ceiling, safe) is :plan(_, _) {
+      short_enough = middle
+    } else {
+      too_long = middle
+    }
+  }
+
+  Count.of(short_enough)
+}
+
 // Today's tank has to be above its allowance, and a tank of replacement water within it.
 fn shortest_catch_up(routine: Routine, ceiling: Amount, safe: Count) -> List<Size>? {
   require safe <= routine.largest_change()

@@ -43,6 +43,22 @@ test "a catch-up may have 60 changes, and no more" {
   expect safe_plan(routine, 54.715664, 1) == :impossible(:too_many_changes)
 }
 
+expect longest_interval(Routine { ..usual, replacement: 28 }, 40, 30) == 3
+expect longest_interval(Routine { ..usual, replacement: 39.5 }, 40, 100) is none
+expect longest_interval(daily, 40, 19) is none
+
+// Thirty days make 3,000 mg, and a change of 77 L takes that much from a tank that's at the
+// ceiling.
+const longest = Routine {
+  ..usual,
+  nitrate: 0,
+  evaporation: 0,
+  replacement: 1,
+  change_every: Int.max_value(),
+}
+
+expect longest_interval(longest, 40, 77) == 30
+
 // Returns true if some routine of up to `safe` liters holds the ceiling after this catch-up.
 fn works(routine: Routine, ceiling: Amount, safe: Size, catch_up: [Size]) -> Bool {
   start = tank_after(routine, catch_up)

@@ -10,7 +10,7 @@ import ./forecast { start_day, tank_after }
 import ./model { Ratio, figure, holds_forever, is_peak, last_digit, tankful }
 import ./plan { Obstacle, Plan, is_enough }
 import ./routine { Amount, Count, Routine }
-import ./safe_plan { SafePlan, Shortfall, max_catch_up_changes }
+import ./safe_plan { SafePlan, Shortfall, longest_interval, max_catch_up_changes }
 import ./tank { Tank }
 
 // `chosen` is a change that the keeper asked about.
@@ -68,6 +68,10 @@ pub fn safe_verdict(
     :impossible(shortfall) => {
       var lines: List<Text> = ["There's no plan with changes of up to {safe} L."]
       lines.push(reason(routine, ceiling, shortfall))
+      if longest_interval(routine, ceiling, safe) is some(days) {
+        lines.push("Changing {every_so_many(days)} would give one.")
+      }
+
       lines.push(closing_line(routine, ceiling, chosen))
       lines.join("\n  ")
     }
