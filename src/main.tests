@@ -403,6 +403,7 @@ fn Extras.request(self, routine: Routine) -> Request {
     days: routine.change_every,
     top_off_every: @top_off_every.map(days => Int(days) % (routine.change_every + 1) + 1),
     change: @change.map(liters => Int(liters) % (sizes + 1)),
+    safe: none,
     cycles: @cycles.map(count => Int(count)),
   }
 
@@ -431,22 +432,72 @@ fn expect_reference(request: Request, outcome: CommandResult, candidates: [Int])
 }
 
 test "a small tank gets the reference's output" (sample: Sample, extras: Extras) with scenarios {
-  request = extras.request(sample.routine())
+  expect_small_reference(extras.request(sample.routine()))
+}
+
+fn expect_small_reference(request: Request) {
   var every_change = List<Int>()
   for liters in 0..=request.whole_liters() { every_change.push(liters) }
   with_tool(() => expect_reference(request, run_command(request.command_line()), every_change))
 }
 
+test "a small tank gets the reference's safe plan" (sample: Sample, extras: Extras, safe: u8)
+    with scenarios {
+  // The safe change may be 0, or one liter more than fits.
+  request = extras.request(sample.routine())
+  expect_small_reference(Request { ..request, safe: Int(safe) % (request.whole_liters() + 2) })
+}
+
+// Few of those tanks can catch up, so here the safe change holds the ceiling, or all but holds it,
+// and then the tank is made higher.
+test "a tank of any size gets the reference's catch-up" (
+  drawn: Routine,
+  extras: Extras,
+  share: u8,
+  rise: u8,
+) with scenarios {
+  set_time_limit(120s)
+  routine = with_short_cycle(drawn)
+  if routine.largest_change() == 0 { return }
+
+  safe = max(routine.largest_change() / (Int(share) % 20 + 1), 1)
+  low = extras.request(routine)
+  if low.refusal() is not none { return }
+
+  tightest = low.tightest_ceiling(safe) else return
+  ceiling = tightest.checked_add(tightest / 4 * (Int(rise) % 2)) else tightest
+  request = Request {
+    ..low,
+    nitrate: ceiling.checked_mul(Int(rise) / 2 % 4 + 1) else ceiling,
+    ceiling,
+    safe,
+    change: low.change.map(liters => liters % (safe + 1)),
+  }
+
+  with_tool(() => {
+    // Try each change that's printed, one liter less, and both extremes.
+    outcome = run_command(request.command_line())
+    var candidates: List<Int> = [0, safe]
+    for word in outcome.stdout.words() {
+      if word.to_int() is some(liters) and 1 <= liters <= safe {
+        candidates.extend([liters - 1, liters])
+      }
+    }
+
+    candidates.sort()
+    candidates.dedup()
+    expect_reference(request, outcome, candidates)
+  })
+}
+
+// Every day is printed, so the cycle is kept short.
+fn with_short_cycle(drawn: Routine) -> Routine {
+  drawn.shortened((drawn.change_every - 1) % 12 + 1)
+}
+
 test "a tank of any size gets the reference's output" (drawn: Routine, extras: Extras)
     with scenarios {
-  // Every day is printed, so the cycle is kept short.
-  days = (drawn.change_every - 1) % 12 + 1
-  request = extras.request(Routine {
-    ..drawn,
-    change_every: days,
-    top_off_every: min(drawn.top_off_every, days),
-  })
-
+  request = extras.request(with_short_cycle(drawn))
   with_tool(() => {
     // There are too many changes to try, so try the advice, one liter less, and both extremes.
     outcome = run_command(request.command_line())

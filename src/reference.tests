@@ -14,6 +14,7 @@ pub data Request {
   days: Int,
   top_off_every: Int?,
   change: Int?,
+  safe: Int?,
   cycles: Int?,
 }
 
@@ -23,6 +24,7 @@ pub fn Request.command_line(self) -> Text {
   line += " --replacement {typed(@replacement)} --every {@days}"
   if @top_off_every is some(days) { line += " --top-off-every {days}" }
   if @change is some(liters) { line += " --change {liters}" }
+  if @safe is some(liters) { line += " --safe-change {liters}" }
   if @cycles is some(count) { line += " --cycles {count}" }
   line
 }
@@ -31,6 +33,8 @@ pub fn Request.whole_liters(self) -> Int { @volume / 1_000_000 }
 
 // Returns part of the message that the request is refused with, if it is.
 pub fn Request.refusal(self) -> Text? {
+  if @safe == 0 { return "--safe-change: has to be at least 1" }
+
   var water = @volume
   for day in 1..=@days {
     water -= @evaporation
@@ -38,20 +42,40 @@ pub fn Request.refusal(self) -> Text? {
     if @tops_off_on(day) { water = @volume }
   }
 
+  if @safe is some(liters) {
+    if liters > @whole_liters() { return "--safe-change is more than the tank holds" }
+    if liters < (@change else 0) { return "--safe-change is less than --change" }
+  }
+
   if (@change else 0) > @whole_liters() { "--change is more than the tank holds" } else { none }
 }
 
-// Returns the exit code and the output. The first of `candidates` that holds is recommended.
+// Returns the exit code and the output. `candidates` are the changes to try, smallest first.
 pub fn Request.answer(self, candidates: [Int]) -> (Int, Text) {
-  best = candidates.filter(liters => @holds(liters)).first()
-  shown = @change else best else @whole_liters()
-  parts = [@summary().join("\n"), @table(shown).join("\n"), @verdict(best).join("\n  ")]
+  largest = @safe else @whole_liters()
+  sizes = candidates.filter(liters => liters <= largest)
+  catch_up = if @safe is none { List<Int>() } else { @catch_up(sizes) else [] }
+  (catch_up_rows, start) = @follow(catch_up)
+  best = sizes.first_where(liters => @holds(start, liters)).map(liters => liters)
+
+  var parts: List<Text> = [@summary().join("\n")], opening = ""
+  last_day = max(catch_up.size - 1, 0)
+  if catch_up.last() is some(last) {
+    parts.push("Catch-up, from today:\n{column_names}\n{catch_up_rows.join("\n")}")
+    daily = "{largest} L a day from today, ending with {last} L on day {last_day}"
+    opening =
+      "Catch up first: change {if catch_up.size == 1 { "{last} L today" } else { daily }}.\n"
+    opening += "Then, counting from day {last_day}:\n"
+  }
+
+  parts.push(@table(start, last_day, @change else best else largest).join("\n"))
+  parts.push(opening + @verdict(start, best, sizes).join("\n  "))
   (if best is none { 1 } else { 0 }, "{parts.join("\n\n")}\n")
 }
 
 // Returns the lowest ceiling, in millionths, that this change holds, if there is one.
 pub fn Request.tightest_ceiling(self, liters: Int) -> Int? {
-  settled = try @settled_peak(liters)
+  settled = try @settled_peak(@full_at(@nitrate), liters)
   highest([@peak(@full_at(@nitrate)), settled]).in_places(6, :ceiling).to_int()
 }
 
@@ -80,9 +104,12 @@ fn Request.evenings(self, start: Ratio) -> List<Evening> {
 }
 
 fn Request.next_start(self, start: Ratio, liters: Int) -> Ratio {
-  before = @evenings(start)[@days - 1].milligrams
-  removed = before.over(measured(@volume)).times(whole(liters))
-  before.minus(removed).plus(measured(@replacement).times(whole(liters)))
+  @changed(@evenings(start)[@days - 1].milligrams, liters)
+}
+
+fn Request.changed(self, before: Ratio, liters: Int) -> Ratio {
+  share_kept = whole(1).minus(whole(liters).over(measured(@volume)))
+  before.times(share_kept).plus(measured(@replacement).times(whole(liters)))
 }
 
 fn Request.peak(self, start: Ratio) -> Ratio {
@@ -90,19 +117,44 @@ fn Request.peak(self, start: Ratio) -> Ratio {
 }
 
 // One start leads to the next along a straight line, so two points give the start that stays put.
-fn Request.settled_peak(self, liters: Int) -> Ratio? {
+fn Request.settled_peak(self, start: Ratio, liters: Int) -> Ratio? {
   gained = @next_start(whole(0), liters)
   share_lost = whole(1).plus(gained).minus(@next_start(whole(1), liters))
   if share_lost.exceeds(whole(0)) { return @peak(gained.over(share_lost)) }
-  if gained.exceeds(whole(0)) { none } else { @peak(@full_at(@nitrate)) }
+  if gained.exceeds(whole(0)) { none } else { @peak(start) }
 }
 
 fn Request.is_over(self, level: Ratio) -> Bool { level.exceeds(measured(@ceiling)) }
 
 // Every cycle lies between the first one and the one that they settle on.
-fn Request.holds(self, liters: Int) -> Bool {
-  settled = @settled_peak(liters) else return false
-  not @is_over(settled) and not @is_over(@peak(@full_at(@nitrate)))
+fn Request.holds(self, start: Ratio, liters: Int) -> Bool {
+  if @is_over(@peak(start)) { return false }
+
+  settled = @settled_peak(start, liters) else return false
+  not @is_over(settled)
+}
+
+fn Request.has_routine(self, start: Ratio, sizes: [Int]) -> Bool {
+  not @is_over(@peak(start)) and sizes.any(liters => @holds(start, liters))
+}
+
+// Tries longer and longer catch-ups, and each size for the last change. The largest is the safe
+// one.
+fn Request.catch_up(self, sizes: [Int]) -> List<Int>? {
+  var changes = List<Int>(), milligrams = @full_at(@nitrate)
+  if @has_routine(milligrams, sizes) { return changes }
+
+  safe = sizes[sizes.size - 1]
+  for _ in 0..60 {
+    for last in sizes {
+      if @has_routine(@changed(milligrams, last), sizes) { return changes + [last] }
+    }
+
+    changes.push(safe)
+    milligrams = @changed(milligrams, safe).plus(measured(@production))
+  }
+
+  none
 }
 
 // The text
@@ -113,54 +165,72 @@ fn Request.summary(self) -> List<Text> {
     else => ""
   }
 
-  [
+  var lines: List<Text> = [
     "Tank:     {typed(@volume)} L at {typed(@nitrate)} mg/L, with a ceiling of {typed(@ceiling)} mg/L",
     "Each day: {typed(@production)} mg of nitrate is made, and {typed(@evaporation)} L evaporates",
     "Changes:  {schedule(@days)}, with water at {typed(@replacement)} mg/L",
     "Top-offs: {extra}just before each change",
   ]
+  if @safe is some(liters) { lines.push("Safe:     up to {liters} L in one change") }
+  lines
 }
 
-fn Request.table(self, liters: Int) -> List<Text> {
+const column_names = "  Day   Water L  Nitrate mg     mg/L       Then"
+
+// Returns the catch-up's rows, and the nitrate that it leaves.
+fn Request.follow(self, catch_up: [Int]) -> (List<Text>, Ratio) {
+  var rows = List<Text>(), milligrams = @full_at(@nitrate)
+  for day, liters in catch_up {
+    if day > 0 { milligrams = milligrams.plus(measured(@production)) }
+    water = if day > 0 { @volume - @evaporation } else { @volume }
+    rows.push(@row(day, Evening { water, milligrams, is_topped_off: true }, liters))
+    milligrams = @changed(milligrams, liters)
+  }
+
+  (rows, milligrams)
+}
+
+fn Request.table(self, first_start: Ratio, days_before: Int, liters: Int) -> List<Text> {
   title = if liters == 0 { "no water changes" } else { "{liters} L changes" }
-  var lines: List<Text> = [
-    "Forecast with {title}, at the end of each day:",
-    "  Day   Water L  Nitrate mg     mg/L       Then",
-  ]
-  var start = @full_at(@nitrate)
+  var lines: List<Text> = ["Forecast with {title}, at the end of each day:", column_names]
+  var start = first_start
   for cycle in 0..(@cycles else 4) {
-    next = @next_start(start, liters)
     for index, evening in @evenings(start) {
-      var jobs = List<Text>(), left = evening.milligrams
-      if evening.is_topped_off and evening.water < @volume {
-        jobs.push("top off {typed(@volume - evening.water)} L")
-      }
-
-      if index + 1 == @days and liters > 0 {
-        jobs.push("change {liters} L")
-        left = next
-      }
-
-      var line = "{cycle * @days + index + 1}".pad_start(5)
-      line += " {measured(evening.water).written(2, :half_up).pad_start(9)}"
-      line += " {evening.milligrams.written(2, :half_up).pad_start(11)}"
-      line += " {@figure(evening.level()).pad_start(8)}"
-      line += if @is_over(evening.level()) { " OVER" } else { "     " }
-      if jobs.size > 0 {
-        line += "  {jobs.join(", ")} -> {@figure(left.over(measured(@volume)))}"
-        if @is_over(left.over(measured(@volume))) { line += " OVER" }
-      }
-
-      lines.push(line.trim_end())
+      day = days_before + cycle * @days + index + 1
+      lines.push(@row(day, evening, if index + 1 == @days { liters } else { 0 }))
     }
 
-    start = next
+    start = @next_start(start, liters)
   }
 
   lines
 }
 
-fn Request.verdict(self, best: Int?) -> List<Text> {
+fn Request.row(self, day: Int, evening: Evening, liters: Int) -> Text {
+  var jobs = List<Text>(), left = evening.milligrams
+  if evening.is_topped_off and evening.water < @volume {
+    jobs.push("top off {typed(@volume - evening.water)} L")
+  }
+
+  if liters > 0 {
+    jobs.push("change {liters} L")
+    left = @changed(left, liters)
+  }
+
+  var line = "{day}".pad_start(5)
+  line += " {measured(evening.water).written(2, :half_up).pad_start(9)}"
+  line += " {evening.milligrams.written(2, :half_up).pad_start(11)}"
+  line += " {@figure(evening.level()).pad_start(8)}"
+  line += if @is_over(evening.level()) { " OVER" } else { "     " }
+  if jobs.size > 0 {
+    line += "  {jobs.join(", ")} -> {@figure(left.over(measured(@volume)))}"
+    if @is_over(left.over(measured(@volume))) { line += " OVER" }
+  }
+
+  line.trim_end()
+}
+
+fn Request.verdict(self, start: Ratio, best: Int?, sizes: [Int]) -> List<Text> {
   goal = "nitrate at or below {typed(@ceiling)} mg/L"
   var lines = List<Text>(), judged = List<Int>()
   if best is some(liters) {
@@ -169,8 +239,14 @@ fn Request.verdict(self, best: Int?) -> List<Text> {
     judged.push(liters)
     if liters > 0 { judged.push(liters - 1) }
   } else {
-    lines.push("No water change can keep {goal}.")
-    lines.append(@reason())
+    if @safe is some(liters) {
+      lines.push("There's no plan with changes of up to {liters} L.")
+      lines.append(@shortfall(sizes))
+    } else {
+      lines.push("No water change can keep {goal}.")
+      lines.append(@reason())
+    }
+
     if @change is none {
       lines.push("The forecast shows the largest change, and isn't advice.")
     }
@@ -178,8 +254,8 @@ fn Request.verdict(self, best: Int?) -> List<Text> {
 
   if @change is some(liters) and not judged.has(liters) { judged.push(liters) }
   for liters in judged {
-    outcome = if @holds(liters) { "holds the ceiling" } else { "goes over" }
-    trend = match @settled_peak(liters) {
+    outcome = if @holds(start, liters) { "holds the ceiling" } else { "goes over" }
+    trend = match @settled_peak(start, liters) {
       some(peak) => "In the long run, each cycle peaks at {@figure(peak)} mg/L."
       none => "Nitrate rises without limit."
     }
@@ -220,6 +296,26 @@ fn Request.reason(self) -> List<Text> {
     "It would take a change of over {@whole_liters()} L, and the tank doesn't hold another whole liter.",
     "Changing all {typed(@volume)} L would do it.",
   ]
+}
+
+// Says why there's no safe plan, and tries every shorter interval.
+fn Request.shortfall(self, sizes: [Int]) -> List<Text> {
+  fresh = @full_at(@replacement)
+  reason: Text = if @is_over(@peak(fresh)) {
+    "Even a tank of replacement water reaches {@figure(@peak(fresh))} mg/L in one cycle."
+  } else if not @has_routine(fresh, sizes) {
+    "The routine would need larger changes."
+  } else {
+    "Catching up would take more than 60 changes."
+  }
+
+  for days in reverse 1..@days {
+    if Request { ..self, days }.catch_up(sizes) is not none {
+      return [reason, "Changing {schedule(days)} would give one."]
+    }
+  }
+
+  [reason]
 }
 
 fn Request.lasts_a_cycle(self) -> Bool { not @is_over(@peak(@full_at(@nitrate))) }
