@@ -355,6 +355,45 @@ test "a shorter interval is offered whatever stands in the way" with scenarios {
   })
 }
 
+test "a keeper who could catch up is told how to ask for a plan" with scenarios {
+  options = "--nitrate 80 --every 3 --cycles 1"
+  printed = """
+    Tank:     100 L at 80 mg/L, with a ceiling of 40 mg/L
+    Each day: 100 mg of nitrate is made, and 1 L evaporates
+    Changes:  every 3 days, with water at 5 mg/L
+    Top-offs: just before each change
+
+    Forecast with 100 L changes, at the end of each day:
+      Day   Water L  Nitrate mg     mg/L       Then
+        1     99.00     8100.00    81.82 OVER
+        2     98.00     8200.00    83.68 OVER
+        3     97.00     8300.00    85.57 OVER  top off 3 L, change 100 L -> 5.00
+
+    No water change can keep nitrate at or below 40 mg/L.
+      The tank starts at 80 mg/L, which is already above that.
+      Bring it down first, and run this again with the new reading.
+      Add --safe-change LITERS for a catch-up plan.
+      The forecast shows the largest change, and isn't advice.
+    """
+  with_tool(() => expect_output(options, 1, printed))
+}
+
+test "--safe-change is only suggested if it would give a plan" with scenarios {
+  (options, is_suggested) = each(
+    ("--nitrate 35", true),
+    ("--nitrate 80 --change 10", true),
+    ("--nitrate 80 --replacement 35", false),
+    ("--nitrate 80 --volume 0.9 --production 0 --evaporation 0", false),
+    ("--volume 100.5 --evaporation 0 --replacement 33.03", false),
+    ("--nitrate 80 --volume 100.5 --production 0 --evaporation 0 --replacement 40", false),
+  )
+  with_tool(() => {
+    (exit_code, lines) = verdict_for(options)
+    expect exit_code == 1
+    expect lines.has("Add --safe-change LITERS for a catch-up plan.") == is_suggested
+  })
+}
+
 table BadOption   | options: Str                      | message: Str {
   empty_tank      | "--volume 0"                      | "--volume: has to be more than 0"
   negative        | "--production -1"                 | "--production: can't be negative"

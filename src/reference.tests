@@ -245,6 +245,11 @@ fn Request.verdict(self, start: Ratio, best: Int?, sizes: [Int]) -> List<Text> {
     } else {
       lines.push("No water change can keep {goal}.")
       lines.append(@reason())
+      if sizes.any(
+        safe => safe >= 1 and @catch_up(sizes.filter(size => size <= safe)) is not none
+      ) {
+        lines.push("Add --safe-change LITERS for a catch-up plan.")
+      }
     }
 
     if @change is none {

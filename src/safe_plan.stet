@@ -35,6 +35,12 @@ pub fn safe_plan(routine: Routine, ceiling: Amount, safe: Count) -> SafePlan {
   :plan(catch_up, liters)
 }
 
+// Returns true if some safe change would give a plan. If any would, the largest does.
+pub fn can_be_planned(routine: Routine, ceiling: Amount) -> Bool {
+  largest = routine.largest_change()
+  largest >= 1 and safe_plan(routine, ceiling, largest) is :plan(_, _)
+}
+
 // Returns the most days between changes, short of the routine's own, that would give a plan.
 pub fn longest_interval(routine: Routine, ceiling: Amount, safe: Count) -> Count? {
   require safe <= routine.largest_change()

@@ -10,7 +10,7 @@ import ./forecast { start_day, tank_after }
 import ./model { Ratio, figure, holds_forever, is_peak, last_digit, tankful }
 import ./plan { Obstacle, Plan, is_enough }
 import ./routine { Amount, Count, Routine }
-import ./safe_plan { SafePlan, Shortfall, longest_interval, max_catch_up_changes }
+import ./safe_plan { SafePlan, Shortfall, can_be_planned, longest_interval, max_catch_up_changes }
 import ./tank { Tank }
 
 // `chosen` is a change that the keeper asked about.
@@ -41,6 +41,10 @@ pub fn verdict(routine: Routine, ceiling: Amount, plan: Plan, chosen: Size?) -> 
     :impossible(obstacle) => {
       var lines: List<Text> = ["No water change can keep {goal(ceiling)}."]
       lines.append(explanation(routine, ceiling, obstacle))
+      if can_be_planned(routine, ceiling) {
+        lines.push("Add --safe-change LITERS for a catch-up plan.")
+      }
+
       lines.push(closing_line(routine, ceiling, chosen))
       lines.join("\n  ")
     }
