@@ -58,3 +58,15 @@ if grep -q OVER out; then echo "the recommended change went over the ceiling"; e
 
 expect_exit 1 $tank --ceiling 40 --every 100000 --top-off-every 1 --cycles 1
 expect_text '100000     99.00 10002000.00 101030.31 OVER'
+
+# The longest catch-up in the largest tank, whose fractions are the largest that a routine starts
+# with, and then a century of that routine.
+expect_exit 0 --volume $most --nitrate $most --production 1 --evaporation 1 --replacement 0 \
+  --every 7 --ceiling 0.00001 --safe-change 4611686018427 --cycles 5218
+expect_text 'ending with 4611686018427 L on day 59.'
+expect_text '36585 '
+if sed '1,/^Forecast/d' out | grep -q OVER; then echo "the plan went over the ceiling"; exit 1; fi
+
+# There are 100,000 shorter intervals to choose from.
+expect_exit 1 $tank --ceiling 40 --every 100000 --top-off-every 1 --cycles 1 --safe-change 30
+expect_text 'Changing every 10 days would give one.'
