@@ -1,5 +1,7 @@
 // Follows a tank through its catch-up and its routine, one day at a time.
-import ./model { Ratio, fits, is_over, nitrate_on, scale, water_on }
+import ./model {
+  Ratio, a_day_later, after_change, fits, left_by, is_over, nitrate_on, scale, water_on,
+}
 import ./routine { Amount, Routine }
 import ./tank { Tank }
 
@@ -121,6 +123,7 @@ pub fn Forecast.next_day(edit self) -> Day {
 // change.
 pub fn catch_up_day(edit tank: Tank, routine: Routine, number: Size, liters: Size) -> Day {
   require tank.water == routine.volume, liters <= routine.largest_change()
+  claim tank.water == routine.volume
 
   if number > 0 {
     tank.produce(routine.production)
@@ -137,6 +140,7 @@ pub fn catch_up_day(edit tank: Tank, routine: Routine, number: Size, liters: Siz
 // Returns the tank that a catch-up leaves, which is today's if it has no changes.
 pub fn tank_after(routine: Routine, catch_up: [Size]) -> Tank {
   require catch_up.all(liters => liters <= routine.largest_change())
+  claim result.water == routine.volume
 
   var tank = Tank.today(routine)
   for number, liters in catch_up { _ = catch_up_day(edit tank, routine, number, liters) }

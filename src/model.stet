@@ -162,6 +162,60 @@ pub spec fn rises_without_limit(routine: Routine, initial: Ratio, liters: Int) -
   }
 }
 
+// The nitrate in the full tank, after a change that finds this much.
+pub spec fn after_change(routine: Routine, before: Ratio, liters: Int) -> Ratio {
+  changed = liters * 1_000_000
+  bottom = before.bottom * routine.volume.units
+  kept = before.top * (routine.volume.units - changed)
+  Ratio { top: kept + routine.replacement.units * changed * bottom, bottom }
+}
+
+pub spec fn a_day_later(routine: Routine, amount: Ratio) -> Ratio {
+  Ratio { top: amount.top + produced(routine, 1) * amount.bottom, bottom: amount.bottom }
+}
+
+// The nitrate that a catch-up's next change finds, once these are done. The first is today, and
+// each later one is a day after the last.
+pub spec fn before_next_change(routine: Routine, done: [Size]) -> Ratio {
+  claim result.bottom > 0
+
+  last = done.last() else return today(routine)
+  before = before_next_change(routine, done[..done.size - 1])
+  a_day_later(routine, after_change(routine, before, last))
+}
+
+// The nitrate that's left just after a catch-up's last change.
+pub spec fn left_by(routine: Routine, catch_up: [Size]) -> Ratio {
+  last = catch_up.last() else return today(routine)
+  after_change(routine, before_next_change(routine, catch_up[..catch_up.size - 1]), last)
+}
+
+pub spec fn is_gentle(catch_up: [Size], safe: Int) -> Bool {
+  every liters in catch_up { liters <= safe }
+}
+
+// Whether no change is larger than `safe`, and the ceiling holds forever after the catch-up.
+pub spec fn works(
+  routine: Routine,
+  ceiling: Amount,
+  safe: Int,
+  catch_up: [Size],
+  liters: Int,
+) -> Bool {
+  is_gentle(catch_up, safe)
+    and 0 <= liters <= safe
+    and holds_forever(routine, left_by(routine, catch_up), ceiling, liters)
+}
+
+// Any catch-up, with changes of any sizes, and any routine change to follow it.
+pub spec data Schedule { catch_up: List<Size>, liters: Int }
+
+pub spec fn has_plan(routine: Routine, ceiling: Amount, safe: Int) -> Bool {
+  any plan: Schedule {
+    plan.catch_up.size <= 60 and works(routine, ceiling, safe, plan.catch_up, plan.liters)
+  }
+}
+
 // The value of a printed concentration's last digit. It has two decimal places, or as many as the
 // ceiling has.
 pub spec fn last_digit(ceiling: Amount) -> Int {

@@ -13,8 +13,8 @@ import ./cycle {
 }
 import ./fraction { Fraction }
 import ./model {
-  Ratio, When, fits, is_peak, level_from, passes, holds_forever, is_over, nitrate_at_start,
-  produced, scale, tankful, today, water_on,
+  Ratio, When, after_change, fits, is_peak, level_from, passes, holds_forever, is_over,
+  nitrate_at_start, produced, scale, tankful, today, water_on,
 }
 import ./routine { Amount, Routine, million }
 import ./tank { Tank }
@@ -34,6 +34,11 @@ pub spec fn overshoots_from(routine: Routine, start: Ratio, ceiling: Amount) -> 
     start.top + produced(routine, day) * start.bottom
       > ceiling.units * water_on(routine, day) * start.bottom
   }
+}
+
+// Whether this much nitrate is within a cycle's allowance.
+pub spec fn has_room(routine: Routine, start: Ratio, ceiling: Amount) -> Bool {
+  start.top <= least_room(routine, ceiling) * start.bottom
 }
 
 pub spec fn Obstacle.is_true_of(self, routine: Routine, ceiling: Amount) -> Bool {
@@ -80,7 +85,7 @@ pub fn smallest_change(routine: Routine, ceiling: Amount) -> Plan {
 }
 
 // A change removes its share of the excess, and has to remove all that the cycle made.
-pub fn liters_to_keep_up(routine: Routine, ceiling: Amount) -> Int {
+pub fn liters_to_keep_up(routine: Routine, ceiling: Amount) -> Size {
   proved require routine.production > 0
   proved require routine.replacement.units * routine.volume.units <= least_room(routine, ceiling)
   claim result >= 1 and (result - 1) * million < routine.volume.units
@@ -90,19 +95,24 @@ pub fn liters_to_keep_up(routine: Routine, ceiling: Amount) -> Int {
 }
 
 // Returns the smallest change that takes this full tank down to its allowance.
-pub fn liters_to_get_down(routine: Routine, tank: Tank, ceiling: Amount) -> Int {
-  proved require tank.nitrate.top() > least_room(routine, ceiling) * tank.nitrate.bottom()
+pub fn liters_to_get_down(routine: Routine, tank: Tank, ceiling: Amount) -> Size {
+  proved require not has_room(routine, tank.amount(), ceiling)
   proved require routine.replacement.units * routine.volume.units <= least_room(routine, ceiling)
+  claim result >= 1
+  claim every liters: Int {
+    has_room(routine, after_change(routine, tank.amount(), liters), ceiling) == (liters >= result)
+  }
 
   // These have the same denominator, so it cancels out.
   unwanted = tank.nitrate.plus(allowance(routine, ceiling).neg())
   removable = tank.nitrate.plus(full_tank_at(routine, routine.replacement).neg())
+  proof change_makes_room(routine, tank.amount(), ceiling, unwanted.top(), removable.top())
   liters_to_remove(routine, unwanted.numerator, removable.numerator)
 }
 
 // Returns the smallest change that removes `unwanted`, if changing all the water removes
 // `removable`.
-fn liters_to_remove(routine: Routine, unwanted: Integer, removable: Integer) -> Int {
+fn liters_to_remove(routine: Routine, unwanted: Integer, removable: Integer) -> Size {
   proved require 0 < unwanted.value() <= removable.value()
   claim result >= 1 and (result - 1) * million < routine.volume.units
   claim every liters: Int {
@@ -151,7 +161,7 @@ pub proof fn long_run_peak_agrees(
 
 // Returns true if a cycle that starts with this tank's nitrate stays at or below the ceiling.
 pub fn is_safe_start(routine: Routine, start: Tank, ceiling: Amount) -> Bool {
-  claim result == (start.nitrate.top() <= least_room(routine, ceiling) * start.nitrate.bottom())
+  claim result == has_room(routine, start.amount(), ceiling)
 
   not start.nitrate.exceeds(Fraction.whole(allowance(routine, ceiling)))
 }

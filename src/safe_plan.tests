@@ -60,7 +60,7 @@ const longest = Routine {
 expect longest_interval(longest, 40, 77) == 30
 
 // Returns true if some routine of up to `safe` liters holds the ceiling after this catch-up.
-fn works(routine: Routine, ceiling: Amount, safe: Size, catch_up: [Size]) -> Bool {
+fn has_routine_after(routine: Routine, ceiling: Amount, safe: Size, catch_up: [Size]) -> Bool {
   start = tank_after(routine, catch_up)
   for liters in 0..=safe {
     if is_enough(routine, start, ceiling, liters) { return true }
@@ -79,16 +79,16 @@ test "no catch-up that's drawn beats the plan" (sample: Sample, level: u8, size:
   safe = Int(size) % routine.largest_change() + 1
   rival = drawn.first_items(60).map(less => Size(safe - Int(less) % (safe + 1)))
   :plan(catch_up, liters) = safe_plan(routine, ceiling, safe) else {
-    expect not works(routine, ceiling, safe, rival)
+    expect not has_routine_after(routine, ceiling, safe, rival)
     return
   }
 
   expect liters <= safe and catch_up.all(change => change <= safe)
   expect is_enough(routine, tank_after(routine, catch_up), ceiling, liters)
-  expect rival.size >= catch_up.size or not works(routine, ceiling, safe, rival)
+  expect rival.size >= catch_up.size or not has_routine_after(routine, ceiling, safe, rival)
   if catch_up.size > 0 {
     var smaller = copy catch_up
     smaller[smaller.size - 1] -= 1
-    expect not works(routine, ceiling, safe, smaller)
+    expect not has_routine_after(routine, ceiling, safe, smaller)
   }
 }

@@ -1,6 +1,6 @@
 // The water and the nitrate in a tank, and each thing that can happen to them.
 import ./fraction { Fraction, product }
-import ./model { Ratio }
+import ./model { Ratio, today }
 import ./routine { Amount, Routine, Volume, million }
 
 // A tank holds an amount of nitrate, and not a concentration, so that water can come and go
@@ -13,7 +13,11 @@ pub fn Tank.new(water: Volume, concentration: Amount) -> Tank {
   Tank { water, nitrate: Fraction.whole(product(concentration.units, water.units)) }
 }
 
-pub fn Tank.today(routine: Routine) -> Tank { Tank(routine.volume, routine.nitrate) }
+pub fn Tank.today(routine: Routine) -> Tank {
+  claim result.water == routine.volume and result.amount() == today(routine)
+
+  Tank(routine.volume, routine.nitrate)
+}
 
 pub spec fn Tank.amount(self) -> Ratio { @nitrate.ratio() }
 

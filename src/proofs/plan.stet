@@ -1,7 +1,7 @@
 part of plan
 
 // Whether a cycle that starts right at the allowance is changed back down to it.
-spec fn keeps_up(routine: Routine, ceiling: Amount, liters: Int) -> Bool {
+pub spec fn keeps_up(routine: Routine, ceiling: Amount, liters: Int) -> Bool {
   exact_excess(routine, ceiling) * (liters * 1_000_000)
     >= produced(routine, routine.change_every) * routine.volume.units
 }
@@ -24,7 +24,7 @@ spec fn starts_safely(
 }
 
 // Two comparisons decide the tank's whole future.
-proof fn decides_the_future(routine: Routine, initial: Ratio, ceiling: Amount, liters: Int) {
+pub proof fn decides_the_future(routine: Routine, initial: Ratio, ceiling: Amount, liters: Int) {
   require initial.top >= 0, initial.bottom > 0, fits(routine, liters)
   claim holds_forever(routine, initial, ceiling, liters)
     == (starts_safely(routine, initial, ceiling, liters, 0) and keeps_up(routine, ceiling, liters))
@@ -50,7 +50,7 @@ proof fn decides_the_future(routine: Routine, initial: Ratio, ceiling: Amount, l
   }
 }
 
-proof fn decides_every_change(routine: Routine, initial: Ratio, ceiling: Amount) {
+pub proof fn decides_every_change(routine: Routine, initial: Ratio, ceiling: Amount) {
   require initial.top >= 0, initial.bottom > 0
   claim every liters: Int {
     if fits(routine, liters) {
@@ -63,7 +63,7 @@ proof fn decides_every_change(routine: Routine, initial: Ratio, ceiling: Amount)
   }
 }
 
-proof fn decides_one_cycle(routine: Routine, start: Ratio, ceiling: Amount) {
+pub proof fn decides_one_cycle(routine: Routine, start: Ratio, ceiling: Amount) {
   require start.bottom > 0
   claim overshoots_from(routine, start, ceiling)
     == (start.top > least_room(routine, ceiling) * start.bottom)
@@ -102,6 +102,22 @@ proof fn rounds_to_least(made: Int, excess: Int, volume: Int, needed: Int) {
   claim needed >= 1 and (needed - 1) * 1_000_000 < volume
   claim every liters: Int {
     (excess * (liters * 1_000_000) >= made * volume) == (liters >= needed)
+  }
+}
+
+// A change gets the tank down to its allowance if it removes what's above that.
+proof fn change_makes_room(
+  routine: Routine,
+  before: Ratio,
+  ceiling: Amount,
+  unwanted: Int,
+  removable: Int,
+) {
+  require unwanted == before.top - least_room(routine, ceiling) * before.bottom
+  require removable == before.top - tankful(routine, routine.replacement).top * before.bottom
+  claim every liters: Int {
+    has_room(routine, after_change(routine, before, liters), ceiling)
+      == (removable * (liters * 1_000_000) >= unwanted * routine.volume.units)
   }
 }
 
