@@ -216,6 +216,13 @@ pub spec fn has_plan(routine: Routine, ceiling: Amount, safe: Int) -> Bool {
   }
 }
 
+// The routine that a shorter `--every` gives, with the other options as they are.
+pub spec fn with_interval(routine: Routine, days: Int) -> Routine {
+  if not (1 <= days <= routine.change_every) { return routine }
+
+  Routine { ..routine, change_every: days, top_off_every: min(routine.top_off_every, days) }
+}
+
 // The value of a printed concentration's last digit. It has two decimal places, or as many as the
 // ceiling has.
 pub spec fn last_digit(ceiling: Amount) -> Int {

@@ -5,10 +5,10 @@
 // leaves less of what's above that, so nothing gets there sooner than the safe change every day.
 part proofs/safe_plan
 
-import ./cycle { least_room }
+import ./cycle { last_scheduled_top_off, least_room, no_day_is_tighter, room_on }
 import ./model {
   Ratio, Schedule, a_day_later, after_change, before_next_change, fits, has_plan, holds_forever,
-  is_gentle, left_by, tankful, today, works,
+  is_gentle, left_by, tankful, produced, today, with_interval, works,
 }
 import ./plan {
   decides_every_change, decides_one_cycle, decides_the_future, has_room, keeps_up, overshoots_from,
@@ -96,6 +96,8 @@ pub fn safe_plan(routine: Routine, ceiling: Amount, safe: Count) -> SafePlan {
 
 // Returns true if some safe change would give a plan. If any would, the largest does.
 pub fn can_be_planned(routine: Routine, ceiling: Amount) -> Bool {
+  claim result == any safe in 1..=routine.largest_change() { has_plan(routine, ceiling, safe) }
+
   largest = routine.largest_change()
   largest >= 1 and safe_plan(routine, ceiling, largest) is :plan(_, _)
 }
@@ -103,11 +105,25 @@ pub fn can_be_planned(routine: Routine, ceiling: Amount) -> Bool {
 // Returns the most days between changes, short of the routine's own, that would give a plan.
 pub fn longest_interval(routine: Routine, ceiling: Amount, safe: Count) -> Count? {
   require safe <= routine.largest_change()
+  claim (result else 0) < routine.change_every
+  claim every days in 1..routine.change_every {
+    has_plan(with_interval(routine, days), ceiling, safe) == (days <= (result else 0))
+  }
 
   // A plan still works if its cycles are made shorter, so search by halves.
   var short_enough: Int = 0, too_long: Int = routine.change_every
   while too_long - short_enough > 1 {
+    invariant every days in 1..=short_enough {
+      has_plan(with_interval(routine, days), ceiling, safe)
+    }
+
+    invariant every days in too_long..routine.change_every {
+      not has_plan(with_interval(routine, days), ceiling, safe)
+    }
+
     middle = short_enough + (too_long - short_enough) / 2
+    prove routine.shortened(middle) == with_interval(routine, middle)
+    proof splits_intervals(routine, ceiling, safe, middle)
     if safe_plan(routine.shortened(middle), ceiling, safe) is :plan(_, _) {
       short_enough = middle
     } else {

@@ -167,3 +167,96 @@ proof fn waiting_makes_no_room(routine: Routine, ceiling: Amount, amount: Ratio)
   require amount.bottom > 0, not has_room(routine, amount, ceiling)
   claim not has_room(routine, a_day_later(routine, amount), ceiling)
 }
+
+// If one interval has a plan, so do the shorter ones. If it has none, nor do the longer ones.
+proof fn splits_intervals(routine: Routine, ceiling: Amount, safe: Int, middle: Int) {
+  require fits(routine, safe), 1 <= middle <= routine.change_every
+  claim every days in 1..=routine.change_every {
+    is_planned = has_plan(with_interval(routine, days), ceiling, safe)
+    if has_plan(with_interval(routine, middle), ceiling, safe) {
+      days > middle or is_planned
+    } else {
+      days < middle or not is_planned
+    }
+  } by {
+    shorter_has_plan(
+      with_interval(routine, max(days, middle)),
+      with_interval(routine, min(days, middle)),
+      ceiling,
+      safe,
+    )
+  }
+}
+
+spec fn is_shortened(long: Routine, short: Routine) -> Bool {
+  short.change_every <= long.change_every and short == with_interval(long, short.change_every)
+}
+
+proof fn shorter_has_plan(long: Routine, short: Routine, ceiling: Amount, safe: Int) {
+  require fits(long, safe), is_shortened(long, short)
+  claim if has_plan(long, ceiling, safe) { has_plan(short, ceiling, safe) }
+
+  shorter_has_more_room(long, short, ceiling)
+  prove every plan: Schedule {
+    if plan.catch_up.size <= 60 and works(long, ceiling, safe, plan.catch_up, plan.liters) {
+      has_plan(short, ceiling, safe)
+    }
+  } by {
+    decides_plan(long, ceiling, safe, plan.catch_up, plan.liters)
+    catch_up_ignores_interval(long, short, plan.catch_up)
+    shorter_keeps_up(long, short, ceiling, plan.liters)
+    is_a_plan(short, ceiling, safe, plan)
+  }
+}
+
+proof fn shorter_has_more_room(long: Routine, short: Routine, ceiling: Amount) {
+  require is_shortened(long, short)
+  claim least_room(short, ceiling) >= least_room(long, ceiling)
+
+  prove every day in 0..=short.change_every {
+    room_on(short, ceiling, day) == room_on(long, ceiling, day)
+  }
+
+  no_day_is_tighter(long, ceiling, last_scheduled_top_off(short))
+  no_day_is_tighter(long, ceiling, short.change_every)
+}
+
+proof fn shorter_keeps_up(long: Routine, short: Routine, ceiling: Amount, liters: Int) {
+  require is_shortened(long, short), fits(long, liters), keeps_up(long, ceiling, liters)
+  require least_room(short, ceiling) >= least_room(long, ceiling)
+  claim keeps_up(short, ceiling, liters)
+
+  fresh = tankful(long, long.replacement).top
+  less_to_remove(
+    room: least_room(long, ceiling) - fresh,
+    more_room: least_room(short, ceiling) - fresh,
+    made: produced(long, long.change_every),
+    less_made: produced(short, short.change_every),
+    changed: liters * 1_000_000,
+    volume: long.volume.units,
+  )
+}
+
+proof fn less_to_remove(
+  room: Int,
+  more_room: Int,
+  made: Int,
+  less_made: Int,
+  changed: Int,
+  volume: Int,
+) {
+  require room <= more_room, less_made <= made, 0 <= changed <= volume
+  require (room + made) * changed >= made * volume
+  claim (more_room + less_made) * changed >= less_made * volume
+}
+
+proof fn catch_up_ignores_interval(long: Routine, short: Routine, catch_up: [Size]) {
+  require is_shortened(long, short)
+  claim before_next_change(short, catch_up) == before_next_change(long, catch_up)
+  claim left_by(short, catch_up) == left_by(long, catch_up)
+  decreases catch_up.size
+
+  if catch_up.size > 0 {
+    catch_up_ignores_interval(long, short, catch_up[..catch_up.size - 1])
+  }
+}
