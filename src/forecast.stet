@@ -1,6 +1,7 @@
 // Follows a tank through its catch-up and its routine, one day at a time.
 import ./model {
-  Ratio, a_day_later, after_change, fits, left_by, is_over, nitrate_on, scale, water_on,
+  Ratio, a_day_later, after_change, before_next_change, fits, left_by, is_over, nitrate_on, scale,
+  water_on,
 }
 import ./routine { Amount, Routine }
 import ./tank { Tank }
@@ -59,6 +60,21 @@ pub spec fn is_change_number(
   number % routine.change_every == 0
     and has_nitrate_of(tank, routine, initial, liters, number / routine.change_every, 0)
     and tank.water == routine.volume
+}
+
+// Whether this is the model's day of the catch-up: its evening, and what its change leaves.
+pub spec fn is_catch_up_day(day: Day, routine: Routine, catch_up: [Size], number: Int) -> Bool {
+  0 <= number < catch_up.size
+    and day.evening.amount() == before_next_change(routine, catch_up[..number])
+    and day.evening.water.units == water_on(routine, min(number, 1))
+    and day.changed is some(tank)
+    and tank.amount() == left_by(routine, catch_up[..number + 1])
+    and tank.water == routine.volume
+}
+
+// Whether this is the full tank that the catch-up's first changes leave.
+pub spec fn is_left_by(tank: Tank, routine: Routine, done: [Size]) -> Bool {
+  tank.amount() == left_by(routine, done) and tank.water == routine.volume
 }
 
 pub fn Forecast.new(routine: Routine, start: Tank, liters: Size) -> Forecast {
@@ -123,7 +139,20 @@ pub fn Forecast.next_day(edit self) -> Day {
 // change.
 pub fn catch_up_day(edit tank: Tank, routine: Routine, number: Size, liters: Size) -> Day {
   require tank.water == routine.volume, liters <= routine.largest_change()
-  claim tank.water == routine.volume
+
+  spec found = if number > 0 {
+    a_day_later(routine, (old tank).amount())
+  } else {
+    (old tank).amount()
+  }
+
+  claim result.evening.amount() == found
+    and result.evening.water.units == water_on(routine, min(number, 1))
+  claim result.topped_off is some(full)
+    and full.nitrate == result.evening.nitrate
+    and full.water == routine.volume
+  claim result.changed == tank and tank.water == routine.volume
+  claim tank.amount() == after_change(routine, found, liters)
 
   if number > 0 {
     tank.produce(routine.production)
@@ -140,10 +169,15 @@ pub fn catch_up_day(edit tank: Tank, routine: Routine, number: Size, liters: Siz
 // Returns the tank that a catch-up leaves, which is today's if it has no changes.
 pub fn tank_after(routine: Routine, catch_up: [Size]) -> Tank {
   require catch_up.all(liters => liters <= routine.largest_change())
-  claim result.water == routine.volume
+  claim is_left_by(result, routine, catch_up)
 
   var tank = Tank.today(routine)
-  for number, liters in catch_up { _ = catch_up_day(edit tank, routine, number, liters) }
+  for number, liters in catch_up {
+    invariant is_left_by(tank, routine, catch_up[..number])
+
+    _ = catch_up_day(edit tank, routine, number, liters)
+  }
+
   tank
 }
 

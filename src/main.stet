@@ -4,9 +4,10 @@ must only panic explicitly
 
 import cli
 import ./forecast {
-  Forecast, catch_up_day, is_change_number, is_evening_number, start_day, tank_after,
+  Forecast, catch_up_day, is_catch_up_day, is_change_number, is_left_by, is_evening_number,
+  start_day, tank_after,
 }
-import ./model { fits, holds_forever }
+import ./model { fits, has_plan, holds_forever, is_gentle }
 import ./plan { Plan, smallest_change }
 import ./report
 import ./routine { Amount, Count, Routine, Volume, runs_dry }
@@ -131,11 +132,25 @@ fn change_to_show(routine: Routine, plan: Plan, chosen: Size?) -> Size {
 fn print_catch_up(routine: Routine, catch_up: [Size], ceiling: Amount) {
   require catch_up.all(liters => liters <= routine.largest_change())
 
+  // The table has a row for each change, in order, with the model's tank.
+  claim before report.table_row(number, day, changed, limit) {
+    number == report.table_row.calls.size
+      and is_catch_up_day(day, routine, catch_up, number)
+      and changed == catch_up[number]
+      and limit == ceiling
+  }
+
+  claim report.table_row.calls.size == catch_up.size
+  claim after report.table_row(_, _, _, _) returned row { Console.print(row) called }
+
   if catch_up.is_empty() { return }
 
   Console.print(report.catch_up_heading())
   var tank = Tank.today(routine)
   for number, liters in catch_up {
+    invariant is_left_by(tank, routine, catch_up[..number])
+      and report.table_row.calls.size == number
+
     day = catch_up_day(edit tank, routine, number, liters)
     Console.print(report.table_row(number, day, liters, ceiling))
   }
@@ -234,6 +249,46 @@ fn advise_safely(
 ) -> u8 {
   require (chosen else 0) <= safe <= routine.largest_change()
 
+  // The plan, the tables and the verdict are all about this tank, ceiling and safe change.
+  claim before print_catch_up(tank, changes, limit) {
+    last safe_plan(routine, ceiling, safe) returned :plan(planned, _)
+      and tank == routine
+      and limit == ceiling
+      and changes == planned
+  }
+
+  claim before print_forecast(tank, start, days_before, liters, count, limit) {
+    last safe_plan(routine, ceiling, safe) returned advice
+      and tank == routine
+      and limit == ceiling
+      and count == cycles
+      and match advice {
+        :plan(changes, least) => print_catch_up called
+          and is_left_by(start, tank, changes)
+          and days_before == max(changes.size - 1, 0)
+          and liters == (chosen else least)
+        :impossible(_) =>
+          is_left_by(start, tank, []) and days_before == 0 and liters == (chosen else safe)
+      }
+  }
+
+  claim before safe_verdict(tank, limit, most, advice, asked) {
+    last safe_plan(routine, ceiling, safe) returned advice
+      and tank == routine
+      and limit == ceiling
+      and most == safe
+      and asked == chosen
+  }
+
+  // There's a table and a verdict, and the exit code is 0 just when a plan exists.
+  claim print_forecast called and safe_verdict called
+  claim after safe_verdict(_, _, _, _, _) returned text { Console.print("\n{text}") called }
+  claim result == if has_plan(routine, ceiling, safe) { 0 } else { 1 }
+
+  // No table shows a change that's larger than the safe one.
+  claim before print_catch_up(_, changes, _) { is_gentle(changes, safe) }
+  claim before print_forecast(_, _, _, liters, _, _) { liters <= safe }
+
   plan = safe_plan(routine, ceiling, safe)
   match plan {
     :plan(catch_up, liters) => {
@@ -260,9 +315,19 @@ fn main() -> u8 {
       and cycles == given.cycles
   }
 
+  claim before advise_safely(tank, ceiling, most, asked, cycles) {
+    last cli.read<Options>(_, _, _, _, _) returned given
+      and given.describes(tank)
+      and ceiling == given.ceiling
+      and given.safe_change == most
+      and asked == given.change
+      and cycles == given.cycles
+  }
+
   // Options that pass their checks get advice, which decides the exit code.
   claim after Options.chosen_change(_, _) returned _ { advise called or advise_safely called }
   claim every advise(_, _, _, _) returned code { result == code }
+  claim every advise_safely(_, _, _, _, _) returned code { result == code }
 
   options = cli.read<Options>("nitrate") catch e { return cli.report(e) }
   routine = options.routine() catch e { return cli.report(e) }

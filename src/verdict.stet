@@ -6,7 +6,7 @@ import ./cycle {
   long_run_peak, peak_from,
 }
 import ./figures { every_so_many, figure_below, level, plain, reaches_figure }
-import ./forecast { start_day, tank_after }
+import ./forecast { is_left_by, start_day, tank_after }
 import ./model { Ratio, figure, holds_forever, is_peak, last_digit, tankful }
 import ./plan { Obstacle, Plan, is_enough }
 import ./routine { Amount, Count, Routine }
@@ -34,6 +34,7 @@ pub fn verdict(routine: Routine, ceiling: Amount, plan: Plan, chosen: Size?) -> 
   }
 
   claim if plan is :impossible(_) { explanation(_, _, _) called }
+  claim if plan is :impossible(_) { can_be_planned(routine, ceiling) called }
   claim if chosen is some(liters) { outlook(_, _, _, liters) called }
 
   match plan {
@@ -64,6 +65,31 @@ pub fn safe_verdict(
     liters <= safe and catch_up.all(change => change <= safe)
   }
 
+  claim match plan {
+    :plan(catch_up, liters) => result
+      == catch_up_advice(catch_up)
+        + advice(routine, tank_after(routine, catch_up), ceiling, liters, chosen)
+    :impossible(_) => result.starts_with("There's no plan with changes of up to {safe} L.")
+  }
+
+  // The reason is the plan's, and each judgment is about the tank that the catch-up leaves.
+  claim before reason(tank, limit, shortfall) {
+    tank == routine and limit == ceiling and plan == :impossible(shortfall)
+  }
+
+  claim before outlook(tank, start, limit, _) {
+    tank == routine and limit == ceiling and match plan {
+      :plan(catch_up, _) => is_left_by(start, routine, catch_up)
+      :impossible(_) => is_left_by(start, routine, [])
+    }
+  }
+
+  claim if plan is :impossible(_) {
+    reason(_, _, _) called and longest_interval(routine, ceiling, safe) called
+  }
+
+  claim if chosen is some(liters) { outlook(_, _, _, liters) called }
+
   match plan {
     :plan(catch_up, liters) => {
       start = tank_after(routine, catch_up)
@@ -86,6 +112,14 @@ fn goal(ceiling: Amount) -> Text { "nitrate at or below {plain(ceiling)} mg/L" }
 
 // Returns the lines that come before the routine's advice, if there's a catch-up.
 fn catch_up_advice(catch_up: [Size]) -> Text {
+  claim match catch_up {
+    [] => result == ""
+    [only] => result.starts_with("Catch up first: change {only} L today.")
+    else => result.starts_with(
+      "Catch up first: change {catch_up[0]} L a day from today, ending with {catch_up[catch_up.size - 1]} L on day {catch_up.size - 1}."
+    )
+  }
+
   last = catch_up.last() else return ""
   day = start_day(catch_up)
   changes = if day == 0 {
@@ -136,6 +170,14 @@ fn closing_line(routine: Routine, ceiling: Amount, chosen: Size?) -> Text {
 
 // Says why there's no safe plan.
 fn reason(routine: Routine, ceiling: Amount, shortfall: Shortfall) -> Text {
+  claim match shortfall {
+    :replacement_too_high => result.ends_with(
+      " reaches {level(peak_from(routine, routine.replacement), ceiling)} mg/L in one cycle."
+    )
+    :needs_larger_changes => result.ends_with(" larger changes.")
+    :too_many_changes => result.ends_with(" more than 60 changes.")
+  }
+
   match shortfall {
     :replacement_too_high => {
       peak = peak_from(routine, routine.replacement)
