@@ -1,6 +1,6 @@
 # nitrate
 
-Forecasts aquarium nitrate under a repeating water change routine, and finds the smallest whole-liter change that keeps it at or below your ceiling for good. If no change can, it says why.
+Forecasts aquarium nitrate under a repeating water change routine, and finds the smallest whole-liter change that keeps it at or below your ceiling for good. If no change can, it says why. Given the largest change that's safe for your fish, it also plans a catch-up for a tank that's too high.
 
 Build it with `stet release -o out/nitrate`, and run:
 
@@ -39,38 +39,70 @@ It prints:
 | `--ceiling` | The most mg/L that you'll allow |
 | `--top-off-every` | Optional. Days between top-offs |
 | `--change` | Optional. Forecast and judge a change of this many whole liters |
+| `--safe-change` | Optional. The most whole liters that one change may take. Plans a catch-up if the tank needs one |
 | `--cycles` | Optional. How many cycles to print, 4 by default. The advice doesn't depend on it |
 
-Measurements may have up to six decimal places. The exit code is 0 if some change holds the ceiling, 1 if none does, 2 for a bad option, and 101 if the output couldn't be written.
+Measurements may have up to six decimal places. The exit code is 0 if some change holds the ceiling (with `--safe-change`, if there's a plan), 1 if not, 2 for a bad option, and 101 if the output couldn't be written.
 
 ## The schedule
-The tank is full today, and the first change is one cycle from now. Nitrate builds up and water evaporates all day, so each row shows the end of a day, and then what any top-off or change leaves. Each concentration above the ceiling is marked `OVER`.
+The tank is full today, and the routine's first change is one cycle after it starts, which is now unless there's a catch-up. Nitrate builds up and water evaporates all day, so each row shows the end of a day, and then what any top-off or change leaves. Each concentration above the ceiling is marked `OVER`.
 
 You always top off with pure water just before a change. `--top-off-every` adds top-offs in between, counted from the last change. A cycle can then peak before one of those, and not on the day of the change.
+
+## Catching up
+With `--safe-change`, a plan is a catch-up of at most 60 changes, and then a routine that holds the ceiling for good. No change in either is larger than the safe one. For a tank that reads 80 mg/L:
+
+    out/nitrate --volume 100 --nitrate 80 --production 100 --evaporation 1 \
+      --replacement 5 --every 7 --ceiling 40 --safe-change 30
+
+This comes before the routine's table, which goes on from day 4:
+
+    Catch-up, from today:
+      Day   Water L  Nitrate mg     mg/L       Then
+        0    100.00     8000.00    80.00 OVER  change 30 L -> 57.50 OVER
+        1     99.00     5850.00    59.10 OVER  top off 1 L, change 30 L -> 42.45 OVER
+        2     99.00     4345.00    43.89 OVER  top off 1 L, change 30 L -> 31.92
+        3     99.00     3291.50    33.25       top off 1 L, change 10 L -> 30.13
+
+And the verdict is:
+
+    Catch up first: change 30 L a day from today, ending with 10 L on day 3.
+    Then, counting from day 3:
+    Change 22 L every 7 days. That's the least that keeps nitrate at or below 40 mg/L.
+      22 L holds the ceiling. In the long run, each cycle peaks at 39.59 mg/L.
+      21 L goes over. In the long run, each cycle peaks at 41.22 mg/L.
+
+The first change is today, on the full tank. Each later one ends the next day, after a top-off, whatever `--top-off-every` says. There are as few as possible, and none if today's tank needs none. All but the last are the safe change, and the last is the smallest that works. The routine starts from exactly what that leaves, and counts its changes and top-offs from that day.
+
+If there's no plan, the program says why, and names the longest shorter `--every` that would give one, if any would. Without `--safe-change`, it suggests the option when no change can do it but a plan could.
 
 ## What's proved and what's tested
 All arithmetic is exact. These are proved for every tank that the program accepts, against the model in src/model.stet:
 - Evaporation and top-offs leave the amount of nitrate as it was.
-- The recommended change fits in the tank, and holds the ceiling on every day of every cycle, forever.
+- Without `--safe-change`, the recommended change fits in the tank, and holds the ceiling on every day of every cycle, forever.
 - Every smaller change, including one liter less, goes over the ceiling on some day.
 - The answer is that no change can do it only when no whole-liter change holds the ceiling, and the reason that's picked is true.
 - "Holds the ceiling" or "goes over" is decided correctly for any change that you ask about.
-- Options that pass their checks get a plan, a table and a verdict, all about that tank and that ceiling. The exit code is then 0 just when the plan has a change.
-- The table follows your `--change`, or else the recommended change, or else the largest.
-- The table has a row for each day, with none skipped, and that row's digits read as the model's water, nitrate and concentration, rounded as NOTES.md says.
+- With `--safe-change`, no change in the plan exceeds it, the catch-up has at most 60 changes, and all but its last are the safe change. From then on, the routine holds the ceiling forever.
+- No safe catch-up, with changes of any sizes, works with fewer changes, or with as many and a smaller last one. No smaller routine change holds.
+- The answer is that there's no plan only when there's none, and the reason that's picked is true.
+- The shorter interval that's found is the longest that gives a plan, and one is found if any would. Whether some `--safe-change` would give a plan is decided correctly too.
+- Options that pass their checks get a table and a verdict, both about that tank and that ceiling. The exit code is then 0 just when there's a change or a plan to recommend.
+- The routine's table starts from the tank that the catch-up leaves, or else today's, and each change is judged from there. It follows your `--change`, or else the recommended change, or else the largest that's allowed.
+- Each table has a row for each day, with none skipped, and that row's digits read as the model's water, nitrate and concentration, rounded as NOTES.md says.
 - Rounding a concentration never moves it across the ceiling, and the end of a day, or what a change leaves, is marked `OVER` just when it's above it.
 - The peak quoted for the first cycle, or for a tank of replacement water, is that cycle's highest concentration. The first cycle's is quoted with the first day whose figure is that high.
 - The long-run peak is the number that the cycles' peaks approach, and "rises without limit" is said only when that's so.
 - A change holds the ceiling just when neither the first cycle nor its long-run peak is above it, so the evidence can't contradict the advice.
-- The verdict opens with the plan's answer, and the sentences that quote a peak or judge a change have the proved figures and words in them.
+- The verdict opens with the plan's answer, or with its catch-up and then that answer, and the sentences that quote a peak or judge a change have the proved figures and words in them.
 - The program's own code can't stop with an internal error, unless a count of days overflows, which takes 2^63 rows. That doesn't cover the libraries, or running out of memory.
 
 The proofs start at the parsed options, and stop at each row or sentence. These are only tested:
 - Parsing the command line, and the messages for a bad option.
 - The summary, the rest of the table's `Then` column, and measurements that are repeated as you typed them, such as the ceiling.
-- The remedies that are offered when no change can do it.
+- The remedies that are offered when no change can do it, and the lines that name a shorter interval or suggest `--safe-change`.
 - The rest of the wording, which changes besides your `--change` are judged under the advice, and how the lines are put together and printed.
 
-The tests run the whole command on drawn options, and compare its exit code and every byte of its output with a plain version in src/reference.tests, which walks through each day in exact arithmetic. They draw small tanks with round numbers, tanks of any size, and ceilings within a millionth of where the advice changes. Their cycles are at most 13 days long, and test/run.sh tries longer ones. Other tests compare the forecast and the advice with a simulation in floats.
+The tests run the whole command on drawn options, and compare its exit code and every byte of its output with a plain version in src/reference.tests, which walks through each day in exact arithmetic. They draw small tanks with round numbers, tanks of any size, and ceilings within a millionth of where the advice changes, with and without `--safe-change`. Their cycles are at most 13 days long, and test/run.sh tries longer ones, and a catch-up of 60 changes in the largest tank. Other tests compare the forecast and the advice with a simulation in floats.
 
 Exact fractions grow with each change, so a very long forecast slows down. A century of weekly changes prints in under a second, and a century of daily ones in about seven.
