@@ -77,6 +77,7 @@ pub fn smallest_change(routine: Routine, ceiling: Amount) -> Plan {
 
   if routine.production == 0 { return :change(0) }
   if not is_safe_start(routine, Tank(routine.volume, routine.replacement), ceiling) {
+    proof bad_water_never_keeps_up(routine, ceiling)
     return :impossible(:replacement_too_high)
   }
 

@@ -122,7 +122,6 @@ pub fn longest_interval(routine: Routine, ceiling: Amount, safe: Count) -> Count
     }
 
     middle = short_enough + (too_long - short_enough) / 2
-    prove routine.shortened(middle) == with_interval(routine, middle)
     proof splits_intervals(routine, ceiling, safe, middle)
     if safe_plan(routine.shortened(middle), ceiling, safe) is :plan(_, _) {
       short_enough = middle
@@ -157,7 +156,6 @@ fn shortest_catch_up(routine: Routine, ceiling: Amount, safe: Count) -> List<Siz
   var tank = Tank.today(routine), changes = List<Size>()
   while changes.size < max_catch_up_changes {
     invariant every liters in changes { liters == safe }
-    invariant tank.water == routine.volume and not has_room(routine, tank.amount(), ceiling)
     invariant tank.amount() == before_next_change(routine, changes)
     invariant tank.amount() == after_safe_changes(routine, safe, changes.size)
     invariant takes_more_than(routine, ceiling, safe, changes.size)
@@ -169,13 +167,13 @@ fn shortest_catch_up(routine: Routine, ceiling: Amount, safe: Count) -> List<Siz
       return changes
     }
 
-    // Tomorrow's top-off puts back all that evaporates, so only the nitrate is followed.
     spec changed = after_change(routine, tank.amount(), safe)
-    prove not has_room(routine, changed, ceiling)
     changes.push(safe)
     tank.change_water(safe, routine.replacement)
     prove tank.amount() == changed
     proof waiting_makes_no_room(routine, ceiling, changed)
+
+    // Tomorrow's top-off puts back all that evaporates, so only the nitrate is followed.
     tank.produce(routine.production)
   }
 

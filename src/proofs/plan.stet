@@ -79,6 +79,16 @@ pub proof fn decides_one_cycle(routine: Routine, start: Ratio, ceiling: Amount) 
   }
 }
 
+// If replacement water is above the allowance, even changing it all removes less than is made. The
+// prover can find this by itself, but only in a long search.
+proof fn bad_water_never_keeps_up(routine: Routine, ceiling: Amount) {
+  require routine.production > 0
+  require not has_room(routine, tankful(routine, routine.replacement), ceiling)
+  claim every liters: Int {
+    not (fits(routine, liters) and keeps_up(routine, ceiling, liters))
+  }
+}
+
 proof fn peak_needs_room(routine: Routine, ceiling: Amount, start: Ratio, peak: Ratio) {
   require start.bottom > 0, peak.bottom > 0, is_peak(routine, start, peak)
   claim (peak.top > ceiling.units * peak.bottom)

@@ -217,6 +217,7 @@ proof fn shorter_has_more_room(long: Routine, short: Routine, ceiling: Amount) {
     room_on(short, ceiling, day) == room_on(long, ceiling, day)
   }
 
+  // So the short cycle's two peak evenings are both days of the long one.
   no_day_is_tighter(long, ceiling, last_scheduled_top_off(short))
   no_day_is_tighter(long, ceiling, short.change_every)
 }
