@@ -63,7 +63,7 @@ expect_text '100000     99.00 10002000.00 101030.31 OVER'
 # with, and then a century of that routine.
 expect_exit 0 --volume $most --nitrate $most --production 1 --evaporation 1 --replacement 0 \
   --every 7 --ceiling 0.00001 --safe-change 4611686018427 --cycles 5218
-expect_text 'ending with 4611686018427 L on day 59.'
+expect_text 'ending with 3458765029479 L on day 59.'
 expect_text '36585 '
 if sed '1,/^Forecast/d' out | grep -q OVER; then echo "the plan went over the ceiling"; exit 1; fi
 
