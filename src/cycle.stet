@@ -133,7 +133,8 @@ pub fn long_run_peak(routine: Routine, start: Tank, liters: Size) -> Fraction? {
   settled
 }
 
-fn peak(routine: Routine, start: Fraction) -> Fraction {
+// Returns the peak of a cycle that starts with this much nitrate.
+pub fn peak(routine: Routine, start: Fraction) -> Fraction {
   proved require start.top() >= 0
   claim is_peak(routine, start.ratio(), result.ratio())
 

@@ -1,4 +1,6 @@
-// Follows a tank through its catch-up and its routine, one day at a time.
+// Follows a tank through its catch-up and its routine, a day or a cycle at a time.
+import ./cycle { peak }
+import ./fraction { Fraction }
 import ./model {
   Ratio, a_day_later, after_change, before_next_change, fits, left_by, is_over, nitrate_on, scale,
   water_on,
@@ -8,6 +10,9 @@ import ./tank { Tank }
 
 // The tank at the end of a day, and after each job that the keeper then does.
 pub data Day { evening: Tank, topped_off: Tank?, changed: Tank? }
+
+// A cycle's highest concentration, and the tank that its last top-off and its change leave.
+pub data Cycle { peak: Fraction, changed: Tank }
 
 pub type Forecast {
   pub readonly routine: Routine,
@@ -133,6 +138,19 @@ pub fn Forecast.next_day(edit self) -> Day {
   }
 
   day
+}
+
+// Goes through a whole cycle in one step, however many days it has.
+pub fn Forecast.next_cycle(edit self) -> Cycle {
+  require @days_done == 0
+
+  highest = peak(@routine, @tank.nitrate)
+
+  // The tank is topped off before its change, so what evaporated makes no difference to that.
+  @tank.produce(@routine.production, @routine.change_every)
+  @tank.change_water(@liters, @routine.replacement)
+  @cycles_done += 1
+  Cycle { peak: highest, changed: @tank }
 }
 
 // Takes a full tank through a day of its catch-up. Day 0 is today, so no time passes before its

@@ -33,6 +33,22 @@ test "the forecast matches a plain one in floats" (sample: Sample, choice: u8) {
   }
 }
 
+test "a cycle in one step is the same as its days one by one" (sample: Sample, choice: u8) {
+  routine = sample.routine()
+  liters = Int(choice) % (routine.largest_change() + 1)
+  var daily = Forecast(routine, Tank.today(routine), liters)
+  var by_cycle = Forecast(routine, Tank.today(routine), liters)
+  for _ in 0..4 {
+    whole = by_cycle.next_cycle()
+    var evenings = List<Fraction>()
+    for _ in 0..routine.change_every { evenings.push(daily.next_day().evening.concentration()) }
+
+    expect not evenings.any(level => level.exceeds(whole.peak))
+    expect evenings.any(level => not whole.peak.exceeds(level))
+    expect whole.changed == daily.tank and by_cycle == daily
+  }
+}
+
 test "a routine can start from a tank that isn't today's" {
   var start = Tank(100, 80)
   start.change_water(30, 5)

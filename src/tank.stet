@@ -1,7 +1,7 @@
 // The water and the nitrate in a tank, and each thing that can happen to them.
 import ./fraction { Fraction, product }
 import ./model { Ratio, today }
-import ./routine { Amount, Routine, Volume, million }
+import ./routine { Amount, Count, Routine, Volume, million }
 
 // A tank holds an amount of nitrate, and not a concentration, so that water can come and go
 // without touching it. The amount is in femtograms, which are nanograms per liter times
@@ -24,12 +24,13 @@ pub spec fn Tank.amount(self) -> Ratio { @nitrate.ratio() }
 // Returns the concentration in a Measure's units, which are millionths of a mg/L.
 pub fn Tank.concentration(self) -> Fraction { @nitrate.over(@water.units) }
 
-pub fn Tank.produce(edit self, milligrams: Amount) {
+// Adds this much nitrate for each of the days.
+pub fn Tank.produce(edit self, milligrams: Amount, days: Count = 1) {
   spec before = old @nitrate
   claim @water == old @water and @nitrate.bottom() == before.bottom()
-  claim @nitrate.top() == before.top() + milligrams.units * million * before.bottom()
+  claim @nitrate.top() == before.top() + milligrams.units * million * days * before.bottom()
 
-  @nitrate = @nitrate.plus(product(milligrams.units, million))
+  @nitrate = @nitrate.plus(product(milligrams.units, million).mul_int(days))
 }
 
 pub fn Tank.evaporate(edit self, liters: Amount) {
