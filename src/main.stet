@@ -30,6 +30,7 @@ data Options {
   change: Liters?,  // forecast with this many whole liters (default: the smallest that works)
   safe_change: Count?,  // the most whole liters in one change (plans a catch-up, if one is needed)
   cycles: Count = 4,  // how many cycles to forecast
+  by_cycle: Bool,  // forecast with one row for each cycle, in place of each day
 }
 
 Options is cli.Cli {
@@ -158,8 +159,26 @@ fn print_catch_up(routine: Routine, catch_up: [Size], ceiling: Amount) {
   Console.print("")
 }
 
-// The rows are numbered from the day after `days_before`.
+// Prints the routine's table. Its days are numbered from the one after `days_before`.
 fn print_forecast(
+  routine: Routine,
+  start: Tank,
+  days_before: Size,
+  liters: Size,
+  cycles: Count,
+  ceiling: Amount,
+  by_cycle: Bool,
+) {
+  require start.water == routine.volume, liters <= routine.largest_change()
+
+  if by_cycle {
+    print_cycles(routine, start, days_before, liters, cycles, ceiling)
+  } else {
+    print_days(routine, start, days_before, liters, cycles, ceiling)
+  }
+}
+
+fn print_days(
   routine: Routine,
   start: Tank,
   days_before: Size,
@@ -195,18 +214,38 @@ fn print_forecast(
   }
 }
 
+fn print_cycles(
+  routine: Routine,
+  start: Tank,
+  days_before: Size,
+  liters: Size,
+  cycles: Count,
+  ceiling: Amount,
+) {
+  require start.water == routine.volume, liters <= routine.largest_change()
+
+  Console.print(report.cycles_heading(liters))
+  var forecast = Forecast(routine, start, liters)
+  for done in 0..cycles {
+    number = done + 1
+    day = days_before + i128(number) * routine.change_every
+    Console.print(report.cycle_row(number, day, forecast.next_cycle(), ceiling))
+  }
+}
+
 // Prints the forecast and the verdict for a keeper who gave no safe change, and returns the exit
 // code.
-fn advise(routine: Routine, ceiling: Amount, chosen: Size?, cycles: Count) -> u8 {
+fn advise(routine: Routine, ceiling: Amount, chosen: Size?, cycles: Count, by_cycle: Bool) -> u8 {
   require (chosen else 0) <= routine.largest_change()
 
   // The plan, the table and the verdict are all about this tank and this ceiling.
   claim before smallest_change(tank, limit) { tank == routine and limit == ceiling }
-  claim before print_forecast(tank, start, days_before, liters, count, limit) {
+  claim before print_forecast(tank, start, days_before, liters, count, limit, is_by_cycle) {
     last smallest_change(tank, limit) returned advice
       and start == Tank.today(tank)
       and days_before == 0
       and count == cycles
+      and is_by_cycle == by_cycle
       and is_change_to_show(liters, tank, advice, chosen)
   }
 
@@ -226,7 +265,7 @@ fn advise(routine: Routine, ceiling: Amount, chosen: Size?, cycles: Count) -> u8
   }
 
   // Unless the keeper asks to see another change, a run that exits with 0 shows one that holds.
-  claim before print_forecast(tank, start, _, liters, _, limit) {
+  claim before print_forecast(tank, start, _, liters, _, limit, _) {
     chosen is not none
       or holds_forever(tank, start.amount(), limit, liters)
       or last smallest_change returned :impossible(_)
@@ -234,7 +273,7 @@ fn advise(routine: Routine, ceiling: Amount, chosen: Size?, cycles: Count) -> u8
 
   plan = smallest_change(routine, ceiling)
   shown = change_to_show(routine, plan, chosen)
-  print_forecast(routine, Tank.today(routine), 0, shown, cycles, ceiling)
+  print_forecast(routine, Tank.today(routine), 0, shown, cycles, ceiling, by_cycle)
   Console.print("\n{verdict(routine, ceiling, plan, chosen)}")
   if plan is :change(_) { 0 } else { 1 }
 }
@@ -246,6 +285,7 @@ fn advise_safely(
   safe: Count,
   chosen: Size?,
   cycles: Count,
+  by_cycle: Bool,
 ) -> u8 {
   require (chosen else 0) <= safe <= routine.largest_change()
 
@@ -257,11 +297,12 @@ fn advise_safely(
       and changes == planned
   }
 
-  claim before print_forecast(tank, start, days_before, liters, count, limit) {
+  claim before print_forecast(tank, start, days_before, liters, count, limit, is_by_cycle) {
     last safe_plan(routine, ceiling, safe) returned advice
       and tank == routine
       and limit == ceiling
       and count == cycles
+      and is_by_cycle == by_cycle
       and match advice {
         :plan(changes, least) => print_catch_up called
           and is_left_by(start, tank, changes)
@@ -287,17 +328,18 @@ fn advise_safely(
 
   // No table shows a change that's larger than the safe one.
   claim before print_catch_up(_, changes, _) { is_gentle(changes, safe) }
-  claim before print_forecast(_, _, _, liters, _, _) { liters <= safe }
+  claim before print_forecast(_, _, _, liters, _, _, _) { liters <= safe }
 
   plan = safe_plan(routine, ceiling, safe)
   match plan {
     :plan(catch_up, liters) => {
       print_catch_up(routine, catch_up, ceiling)
       start = tank_after(routine, catch_up)
-      print_forecast(routine, start, start_day(catch_up), chosen else liters, cycles, ceiling)
+      shown = chosen else liters
+      print_forecast(routine, start, start_day(catch_up), shown, cycles, ceiling, by_cycle)
     }
     :impossible(_) =>
-      print_forecast(routine, Tank.today(routine), 0, chosen else safe, cycles, ceiling)
+      print_forecast(routine, Tank.today(routine), 0, chosen else safe, cycles, ceiling, by_cycle)
   }
 
   Console.print("\n{safe_verdict(routine, ceiling, safe, plan, chosen)}")
@@ -306,28 +348,30 @@ fn advise_safely(
 
 fn main() -> u8 {
   // The advice is about the tank and the ceiling in the options.
-  claim before advise(tank, ceiling, asked, cycles) {
+  claim before advise(tank, ceiling, asked, cycles, by_cycle) {
     last cli.read<Options>(_, _, _, _, _) returned given
       and given.describes(tank)
       and ceiling == given.ceiling
       and given.safe_change is none
       and asked == given.change
       and cycles == given.cycles
+      and by_cycle == given.by_cycle
   }
 
-  claim before advise_safely(tank, ceiling, most, asked, cycles) {
+  claim before advise_safely(tank, ceiling, most, asked, cycles, by_cycle) {
     last cli.read<Options>(_, _, _, _, _) returned given
       and given.describes(tank)
       and ceiling == given.ceiling
       and given.safe_change == most
       and asked == given.change
       and cycles == given.cycles
+      and by_cycle == given.by_cycle
   }
 
   // Options that pass their checks get advice, which decides the exit code.
   claim after Options.chosen_change(_, _) returned _ { advise called or advise_safely called }
-  claim every advise(_, _, _, _) returned code { result == code }
-  claim every advise_safely(_, _, _, _, _) returned code { result == code }
+  claim every advise(_, _, _, _, _) returned code { result == code }
+  claim every advise_safely(_, _, _, _, _, _) returned code { result == code }
 
   options = cli.read<Options>("nitrate") catch e { return cli.report(e) }
   routine = options.routine() catch e { return cli.report(e) }
@@ -336,7 +380,8 @@ fn main() -> u8 {
 
   Console.print("{report.summary(routine, options.ceiling, safe)}\n")
   match safe {
-    none => advise(routine, options.ceiling, chosen, options.cycles)
-    some(liters) => advise_safely(routine, options.ceiling, liters, chosen, options.cycles)
+    none => advise(routine, options.ceiling, chosen, options.cycles, options.by_cycle)
+    some(liters) =>
+      advise_safely(routine, options.ceiling, liters, chosen, options.cycles, options.by_cycle)
   }
 }

@@ -1,8 +1,8 @@
-// Writes the summary of the routine, and the daily tables.
+// Writes the summary of the routine, and the tables.
 part proofs/report
 
 import ./figures { every_so_many, plain }
-import ./forecast { Day }
+import ./forecast { Cycle, Day }
 import ./routine { Amount, Count, Routine }
 import ./tank { Tank }
 
@@ -30,11 +30,14 @@ pub fn table_heading(liters: Size) -> Text {
   claim liters == 0 or result.starts_with("Forecast with {liters} L changes,")
   claim liters > 0 or result.starts_with("Forecast with no water changes,")
 
-  title = if liters == 0 { "no water changes" } else { "{liters} L changes" }
   """
-    Forecast with {title}, at the end of each day:
+    {title(liters)}, at the end of each day:
     {column_names()}
     """
+}
+
+fn title(liters: Size) -> Text {
+  if liters == 0 { "Forecast with no water changes" } else { "Forecast with {liters} L changes" }
 }
 
 pub fn catch_up_heading() -> Text { "Catch-up, from today:\n{column_names()}" }
@@ -120,4 +123,38 @@ fn jobs(day: Day, liters: Size, ceiling: Amount) -> Text {
 
   warning = if left.is_above(ceiling.units) { " OVER" } else { "" }
   "{done.join(", ")} -> {figures.level(left, ceiling)}{warning}"
+}
+
+pub fn cycles_heading(liters: Size) -> Text {
+  """
+    {title(liters)}, in mg/L for each cycle:
+    Cycle   Day     Peak         After
+    """
+}
+
+// Cycles can be of any length, so the day may be too large for an Int.
+pub fn cycle_row(number: Int, day: i128, cycle: Cycle, ceiling: Amount) -> Text {
+  left = cycle.changed.concentration()
+  cycle_columns(
+    "{number}",
+    "{day}",
+    figures.level(cycle.peak, ceiling),
+    cycle.peak.is_above(ceiling.units),
+    figures.level(left, ceiling),
+    left.is_above(ceiling.units),
+  )
+}
+
+fn cycle_columns(
+  number: Str,
+  day: Str,
+  peak: Str,
+  is_peak_over: Bool,
+  left: Str,
+  is_left_over: Bool,
+) -> Text {
+  peak_mark = if is_peak_over { "OVER" } else { "    " }
+  left_mark = if is_left_over { " OVER" } else { "" }
+  counts = "{number.pad_start(5)} {day.pad_start(5)}"
+  "{counts} {peak.pad_start(8)} {peak_mark} {left.pad_start(8)}{left_mark}"
 }
