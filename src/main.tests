@@ -651,8 +651,14 @@ fn Extras.request(self, routine: Routine) -> Request {
   request
 }
 
-// Expects exactly the reference's exit code and output.
+// Expects exactly the reference's exit code and output, and then the same with --by-cycle.
 fn expect_reference(request: Request, outcome: CommandResult, candidates: [Int]) {
+  expect_answer(request, outcome, candidates)
+  by_cycle = Request { ..request, by_cycle: true }
+  expect_answer(by_cycle, run_command(by_cycle.command_line()), candidates)
+}
+
+fn expect_answer(request: Request, outcome: CommandResult, candidates: [Int]) {
   if request.refusal() is some(message) {
     expect outcome.exit_code == 2 and outcome.stdout == "" and outcome.stderr.contains(message)
     return
@@ -757,6 +763,52 @@ test "just the concentrations above the ceiling are marked" (sample: Sample, ext
       }
     }
   })
+}
+
+test "--by-cycle sums up the daily table, and changes nothing else" (
+  sample: Sample,
+  extras: Extras,
+  safe: u8?,
+) with scenarios {
+  drawn = extras.request(sample.routine())
+  request = Request { ..drawn, safe: safe.map(liters => Int(liters) % (drawn.whole_liters() + 1)) }
+  with_tool(() => {
+    daily = run_command(request.command_line())
+    by_cycle = run_command("--by-cycle {request.command_line()}")
+    expect by_cycle.exit_code == daily.exit_code and by_cycle.stderr == daily.stderr
+
+    (days, around_days) = split_off_forecast(daily.stdout)
+    (cycles, around_cycles) = split_off_forecast(by_cycle.stdout)
+    expect around_cycles == around_days
+    expect cycles.size * request.days == days.size
+    for index, row in cycles {
+      expect_cycle_of(days[index * request.days..(index + 1) * request.days], row)
+    }
+  })
+}
+
+// Returns the rows of the routine's table, and the parts of the output around that table.
+fn split_off_forecast(stdout: Str) -> (List<Text>, List<Text>) {
+  var rows = List<Text>(), others = List<Text>()
+  for section in stdout.split_text("\n\n") {
+    if section.starts_with("Forecast with") {
+      rows = section.lines()[2..].map(line => Text(line))
+    } else {
+      others.push(section)
+    }
+  }
+
+  (rows, others)
+}
+
+fn expect_cycle_of(days: [Text], row: Str) {
+  [_, day, peak, after] = row.words().filter(word => word != "OVER") else panic("it has 4 figures")
+  evenings = days.map(line => Measure.read(line.words().list()[3]) else panic("it's a number"))
+  expect Measure.read(peak) == evenings.max()
+
+  // If the last day has no job to do, the tank stays as it was that evening.
+  last = days[days.size - 1].words().filter(word => word != "OVER")
+  expect day == last[0] and after == last[last.size - 1]
 }
 
 fn advised_liters(stdout: Str) -> Int? {

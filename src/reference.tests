@@ -16,6 +16,7 @@ pub data Request {
   change: Int?,
   safe: Int?,
   cycles: Int?,
+  by_cycle: Bool = false,
 }
 
 pub fn Request.command_line(self) -> Text {
@@ -26,6 +27,7 @@ pub fn Request.command_line(self) -> Text {
   if @change is some(liters) { line += " --change {liters}" }
   if @safe is some(liters) { line += " --safe-change {liters}" }
   if @cycles is some(count) { line += " --cycles {count}" }
+  if @by_cycle { line += " --by-cycle" }
   line
 }
 
@@ -176,6 +178,7 @@ fn Request.summary(self) -> List<Text> {
 }
 
 const column_names = "  Day   Water L  Nitrate mg     mg/L       Then"
+const cycle_column_names = "Cycle   Day     Peak         After"
 
 // Returns the catch-up's rows, and the nitrate that it leaves.
 fn Request.follow(self, catch_up: [Int]) -> (List<Text>, Ratio) {
@@ -192,6 +195,11 @@ fn Request.follow(self, catch_up: [Int]) -> (List<Text>, Ratio) {
 
 fn Request.table(self, first_start: Ratio, days_before: Int, liters: Int) -> List<Text> {
   title = if liters == 0 { "no water changes" } else { "{liters} L changes" }
+  if @by_cycle {
+    heading: List<Text> = ["Forecast with {title}, in mg/L for each cycle:", cycle_column_names]
+    return heading + @cycle_rows(first_start, days_before, liters)
+  }
+
   var lines: List<Text> = ["Forecast with {title}, at the end of each day:", column_names]
   var start = first_start
   for cycle in 0..(@cycles else 4) {
@@ -204,6 +212,24 @@ fn Request.table(self, first_start: Ratio, days_before: Int, liters: Int) -> Lis
   }
 
   lines
+}
+
+fn Request.cycle_rows(self, first_start: Ratio, days_before: Int, liters: Int) -> List<Text> {
+  var rows = List<Text>(), start = first_start, day = days_before
+  for cycle in 1..=(@cycles else 4) {
+    day += @days
+    var line = "{"{cycle}".pad_start(5)} {"{day}".pad_start(5)}"
+    next = @next_start(start, liters)
+    for level in [@peak(start), next.over(measured(@volume))] {
+      line += " {@figure(level).pad_start(8)}"
+      line += if @is_over(level) { " OVER" } else { "     " }
+    }
+
+    rows.push(line.trim_end())
+    start = next
+  }
+
+  rows
 }
 
 fn Request.row(self, day: Int, evening: Evening, liters: Int) -> Text {
