@@ -139,10 +139,20 @@ pub fn peak(routine: Routine, start: Fraction) -> Fraction {
   claim is_peak(routine, start.ratio(), result.ratio())
 
   (scheduled, last) = peak_evenings(routine)
-  first = start.plus(scheduled.made).over(scheduled.water)
-  second = start.plus(last.made).over(last.water)
-  proof peaks_on_a_peak_evening(routine, start.ratio(), first.ratio(), second.ratio())
-  if second.exceeds(first) { second } else { first }
+  first = start.plus(scheduled.made)
+  second = start.plus(last.made)
+
+  // Late in a forecast the fractions are very long, and `exceeds` would multiply one by another.
+  // These two have the same denominator, so it can be left out.
+  is_last_higher =
+    second.numerator.mul_int(scheduled.water).compare(first.numerator.mul_int(last.water)) > 0
+  proof peaks_on_a_peak_evening(
+    routine,
+    start.ratio(),
+    level_from(routine, start.ratio(), scheduled.day),
+    level_from(routine, start.ratio(), last.day),
+  )
+  if is_last_higher { second.over(last.water) } else { first.over(scheduled.water) }
 }
 
 pub spec fn first_level(routine: Routine, day: Int) -> Ratio {

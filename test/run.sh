@@ -70,3 +70,17 @@ if sed '1,/^Forecast/d' out | grep -q OVER; then echo "the plan went over the ce
 # There are 100,000 shorter intervals to choose from.
 expect_exit 1 $tank --ceiling 40 --every 100000 --top-off-every 1 --cycles 1 --safe-change 30
 expect_text 'Changing every 10 days would give one.'
+
+# By cycle: that catch-up and its century, a century of daily changes, and the longest cycles.
+expect_exit 0 --volume $most --nitrate $most --production 1 --evaporation 1 --replacement 0 \
+  --every 7 --ceiling 0.00001 --safe-change 4611686018427 --cycles 5218 --by-cycle
+expect_text ' 5218 36585 '
+if sed '1,/^Forecast/d' out | grep -q OVER; then echo "the plan went over the ceiling"; exit 1; fi
+
+# With 4 L changes, each day settles at starting with 29 mg/L, and ending with 3,000 mg in 99 L.
+expect_exit 0 $tank --ceiling 40 --every 1 --change 4 --cycles 36525 --by-cycle
+expect_text '36525 36525    30.31         29.00'
+
+expect_exit 1 $tank --ceiling 40 --every 9223372036854775807 --top-off-every 1 --safe-change 30 \
+  --by-cycle
+expect_text '    4 36893488147419103228 '
