@@ -136,7 +136,7 @@ pub fn long_run_peak(routine: Routine, start: Tank, liters: Size) -> Fraction? {
 // Returns the peak of a cycle that starts with this much nitrate.
 pub fn peak(routine: Routine, start: Fraction) -> Fraction {
   proved require start.top() >= 0
-  claim is_peak(routine, start.ratio(), result.ratio())
+  claim is_peak(routine, start.ratio(), result.ratio()) and result.top() >= 0
 
   (scheduled, last) = peak_evenings(routine)
   first = start.plus(scheduled.made)
@@ -146,12 +146,11 @@ pub fn peak(routine: Routine, start: Fraction) -> Fraction {
   // These two have the same denominator, so it can be left out.
   is_last_higher =
     second.numerator.mul_int(scheduled.water).compare(first.numerator.mul_int(last.water)) > 0
-  proof peaks_on_a_peak_evening(
-    routine,
-    start.ratio(),
-    level_from(routine, start.ratio(), scheduled.day),
-    level_from(routine, start.ratio(), last.day),
-  )
+  spec earlier = level_from(routine, start.ratio(), scheduled.day)
+  spec later = level_from(routine, start.ratio(), last.day)
+  proof shared_factor_cancels(later, earlier, start.bottom(), last.water, scheduled.water)
+  prove is_last_higher == later.is_higher(earlier)
+  proof peaks_on_a_peak_evening(routine, start.ratio(), earlier, later)
   if is_last_higher { second.over(last.water) } else { first.over(scheduled.water) }
 }
 

@@ -1,9 +1,11 @@
 // Follows a tank through its catch-up and its routine, a day or a cycle at a time.
-import ./cycle { peak }
+part proofs/forecast
+
+import ./cycle { has_water, peak, peak_decides }
 import ./fraction { Fraction }
 import ./model {
-  Ratio, a_day_later, after_change, before_next_change, fits, left_by, is_over, nitrate_on, scale,
-  water_on,
+  Ratio, a_day_later, after_change, before_next_change, fits, left_by, is_over, is_peak, level_from,
+  nitrate_on, scale, start_of, water_on,
 }
 import ./routine { Amount, Routine }
 import ./tank { Tank }
@@ -12,7 +14,8 @@ import ./tank { Tank }
 pub data Day { evening: Tank, topped_off: Tank?, changed: Tank? }
 
 // A cycle's highest concentration, and the tank that its last top-off and its change leave.
-pub data Cycle { peak: Fraction, changed: Tank }
+pub type Cycle { pub readonly peak: Fraction, pub readonly changed: Tank }
+  claim @peak.top() >= 0
 
 pub type Forecast {
   pub readonly routine: Routine,
@@ -65,6 +68,19 @@ pub spec fn is_change_number(
   number % routine.change_every == 0
     and has_nitrate_of(tank, routine, initial, liters, number / routine.change_every, 0)
     and tank.water == routine.volume
+}
+
+// Whether this is the model's cycle, counting from 1. What it leaves is the tank that the daily
+// table has after that day's change.
+pub spec fn is_cycle_number(
+  found: Cycle,
+  routine: Routine,
+  initial: Ratio,
+  liters: Int,
+  number: Int,
+) -> Bool {
+  is_peak(routine, start_of(routine, initial, liters, number - 1), found.peak.ratio())
+    and is_change_number(found.changed, routine, initial, liters, number * routine.change_every)
 }
 
 // Whether this is the model's day of the catch-up: its evening, and what its change leaves.
@@ -143,12 +159,30 @@ pub fn Forecast.next_day(edit self) -> Day {
 // Goes through a whole cycle in one step, however many days it has.
 pub fn Forecast.next_cycle(edit self) -> Cycle {
   require @days_done == 0
+  spec done = old @cycles_done
 
+  // No cycle is skipped or repeated.
+  claim @routine == old @routine and @start == old @start and @liters == old @liters
+  claim @cycles_done == done + 1 and @days_done == 0
+  claim is_cycle_number(result, @routine, @start.amount(), @liters, done + 1)
+
+  // The peak never hides a day that's over the ceiling, or warns of one that isn't there.
+  claim every ceiling: Amount {
+    result.peak.is_above(ceiling.units) == any day in 1..=@routine.change_every {
+      is_over(@routine, @start.amount(), ceiling, @liters, done, day)
+    }
+  }
+
+  prove @tank.water == @routine.volume
+  prove @tank.amount() == start_of(@routine, @start.amount(), @liters, done)
   highest = peak(@routine, @tank.nitrate)
+  proof peak_shows_every_day(@routine, @start.amount(), @liters, done, highest.ratio())
 
   // The tank is topped off before its change, so what evaporated makes no difference to that.
   @tank.produce(@routine.production, @routine.change_every)
   @tank.change_water(@liters, @routine.replacement)
+  prove has_nitrate_of(@tank, @routine, @start.amount(), @liters, done + 1, 0)
+  proof ends_a_cycle(done + 1, @routine.change_every)
   @cycles_done += 1
   Cycle { peak: highest, changed: @tank }
 }

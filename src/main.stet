@@ -4,8 +4,8 @@ must only panic explicitly
 
 import cli
 import ./forecast {
-  Forecast, catch_up_day, is_catch_up_day, is_change_number, is_left_by, is_evening_number,
-  start_day, tank_after,
+  Forecast, catch_up_day, is_catch_up_day, is_change_number, is_cycle_number, is_left_by,
+  is_evening_number, start_day, tank_after,
 }
 import ./model { fits, has_plan, holds_forever, is_gentle }
 import ./plan { Plan, smallest_change }
@@ -171,6 +171,18 @@ fn print_forecast(
 ) {
   require start.water == routine.volume, liters <= routine.largest_change()
 
+  // There's one table, of the kind that was asked for, and either kind is about the same tank.
+  claim print_cycles.calls.size == if by_cycle { 1 } else { 0 }
+  claim print_days.calls.size == if by_cycle { 0 } else { 1 }
+  spec asked = (routine, start, days_before, liters, cycles, ceiling)
+  claim before print_cycles(tank, first, before, changed, count, limit) {
+    (tank, first, before, changed, count, limit) == asked
+  }
+
+  claim before print_days(tank, first, before, changed, count, limit) {
+    (tank, first, before, changed, count, limit) == asked
+  }
+
   if by_cycle {
     print_cycles(routine, start, days_before, liters, cycles, ceiling)
   } else {
@@ -224,9 +236,24 @@ fn print_cycles(
 ) {
   require start.water == routine.volume, liters <= routine.largest_change()
 
+  // The table has a row for each of the model's cycles, in order, under the right heading.
+  claim before report.cycles_heading(changed) { changed == liters }
+  claim before report.cycle_row(number, day, cycle, limit) {
+    number == report.cycle_row.calls.size + 1
+      and day == days_before + number * routine.change_every
+      and is_cycle_number(cycle, routine, start.amount(), liters, number)
+      and limit == ceiling
+  }
+
+  claim report.cycle_row.calls.size == cycles
+  claim after report.cycle_row(_, _, _, _) returned row { Console.print(row) called }
+
   Console.print(report.cycles_heading(liters))
   var forecast = Forecast(routine, start, liters)
   for done in 0..cycles {
+    invariant forecast.cycles_done == done and forecast.days_done == 0
+    invariant report.cycle_row.calls.size == done
+
     number = done + 1
     day = days_before + i128(number) * routine.change_every
     Console.print(report.cycle_row(number, day, forecast.next_cycle(), ceiling))

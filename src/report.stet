@@ -126,6 +126,9 @@ fn jobs(day: Day, liters: Size, ceiling: Amount) -> Text {
 }
 
 pub fn cycles_heading(liters: Size) -> Text {
+  claim liters == 0 or result.starts_with("Forecast with {liters} L changes,")
+  claim liters > 0 or result.starts_with("Forecast with no water changes,")
+
   """
     {title(liters)}, in mg/L for each cycle:
     Cycle   Day     Peak         After
@@ -134,6 +137,16 @@ pub fn cycles_heading(liters: Size) -> Text {
 
 // Cycles can be of any length, so the day may be too large for an Int.
 pub fn cycle_row(number: Int, day: i128, cycle: Cycle, ceiling: Amount) -> Text {
+  // The row has these figures, and each concentration is marked just when it's over the ceiling.
+  claim result.word_list()
+    == [signed_decimal(number), signed_decimal(day)]
+      + marked(figures.level(cycle.peak, ceiling), cycle.peak.is_above(ceiling.units))
+      + marked(
+        figures.level(cycle.changed.concentration(), ceiling),
+        cycle.changed.concentration().is_above(ceiling.units),
+      )
+  claim ends_in_word(result)
+
   left = cycle.changed.concentration()
   cycle_columns(
     "{number}",
@@ -153,6 +166,14 @@ fn cycle_columns(
   left: Str,
   is_left_over: Bool,
 ) -> Text {
+  claim if is_word(number) and is_word(day) and is_word(peak) and is_word(left) {
+    result.word_list()
+        == [number.bytes, day.bytes] + marked(peak, is_peak_over) + marked(left, is_left_over)
+      and ends_in_word(result)
+  } by {
+    cycle_columns_stay_apart(number, day, peak, is_peak_over, left, is_left_over, result)
+  }
+
   peak_mark = if is_peak_over { "OVER" } else { "    " }
   left_mark = if is_left_over { " OVER" } else { "" }
   counts = "{number.pad_start(5)} {day.pad_start(5)}"

@@ -67,6 +67,11 @@ proof fn more_over_less(low: Ratio, high: Ratio) {
   claim not low.is_higher(high)
 }
 
+proof fn shared_factor_cancels(a: Ratio, b: Ratio, factor: Int, a_water: Int, b_water: Int) {
+  require factor > 0, a.bottom == factor * a_water, b.bottom == factor * b_water
+  claim a.is_higher(b) == (a.top * b_water > b.top * a_water)
+}
+
 pub proof fn no_higher_in_turn(low: Ratio, middle: Ratio, high: Ratio) {
   require low.bottom > 0, middle.bottom > 0, high.bottom > 0
   require not low.is_higher(middle), not middle.is_higher(high)
