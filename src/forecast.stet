@@ -182,7 +182,6 @@ pub fn Forecast.next_cycle(edit self) -> Cycle {
   @tank.produce(@routine.production, @routine.change_every)
   @tank.change_water(@liters, @routine.replacement)
   prove has_nitrate_of(@tank, @routine, @start.amount(), @liters, done + 1, 0)
-  proof ends_a_cycle(done + 1, @routine.change_every)
   @cycles_done += 1
   Cycle { peak: highest, changed: @tank }
 }

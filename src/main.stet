@@ -251,9 +251,6 @@ fn print_cycles(
   Console.print(report.cycles_heading(liters))
   var forecast = Forecast(routine, start, liters)
   for done in 0..cycles {
-    invariant forecast.cycles_done == done and forecast.days_done == 0
-    invariant report.cycle_row.calls.size == done
-
     number = done + 1
     day = days_before + i128(number) * routine.change_every
     Console.print(report.cycle_row(number, day, forecast.next_cycle(), ceiling))

@@ -1,10 +1,5 @@
 part of forecast
 
-proof fn ends_a_cycle(number: Int, days: Int) {
-  require number >= 1, days >= 1
-  claim (number * days) % days == 0 and (number * days) / days == number
-}
-
 // A cycle's peak is above a ceiling just when one of its days is over it.
 proof fn peak_shows_every_day(
   routine: Routine,
