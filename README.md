@@ -41,6 +41,7 @@ It prints:
 | `--change` | Optional. Forecast and judge a change of this many whole liters |
 | `--safe-change` | Optional. The most whole liters that one change may take. Plans a catch-up if the tank needs one |
 | `--cycles` | Optional. How many cycles to print, 4 by default. The advice doesn't depend on it |
+| `--by-cycle` | Optional, and takes no value. Print one row for each cycle, in place of the routine's daily rows |
 
 Measurements may have up to six decimal places. The exit code is 0 if some change holds the ceiling (with `--safe-change`, if there's a plan), 1 if not, 2 for a bad option, and 101 if the output couldn't be written.
 
@@ -48,6 +49,20 @@ Measurements may have up to six decimal places. The exit code is 0 if some chang
 The tank is full today, and the routine's first change is one cycle after it starts, which is now unless there's a catch-up. Nitrate builds up and water evaporates all day, so each row shows the end of a day, and then what any top-off or change leaves. Each concentration above the ceiling is marked `OVER`.
 
 You always top off with pure water just before a change. `--top-off-every` adds top-offs in between, counted from the last change. A cycle can then peak before one of those, and not on the day of the change.
+
+## One row for each cycle
+`--by-cycle` shortens a long forecast. For the tank above, with `--change 10 --cycles 6` and no `--top-off-every`, the routine's table is:
+
+    Forecast with 10 L changes, in mg/L for each cycle:
+    Cycle   Day     Peak         After
+        1     7    29.04         24.80
+        2    14    34.20         29.12
+        3    21    38.84         33.01
+        4    28    43.02 OVER    36.51
+        5    35    46.79 OVER    39.66
+        6    42    50.17 OVER    42.50 OVER
+
+`Day` is the day of that cycle's change, numbered as in the daily table. `Peak` is the highest that nitrate has been in the cycle before that change, which may be before an earlier top-off. `After` is what the day's top-off and change leave, or the full tank's concentration if there are no water changes. The summary, any catch-up's daily table, the verdict and the exit code are the same as without the switch.
 
 ## Catching up
 With `--safe-change`, a plan is a catch-up of at most 60 changes, and then a routine that holds the ceiling for good. No change in either is larger than the safe one. For a tank that reads 80 mg/L:
@@ -77,7 +92,7 @@ The first change is today, on the full tank. Each later one ends the next day, a
 If there's no plan, the program says why, and names the longest shorter `--every` that would give one, if any would. Without `--safe-change`, it suggests the option when no change can do it but a plan could.
 
 ## What's proved and what's tested
-All arithmetic is exact. These are proved for every tank that the program accepts, against the model in src/model.stet:
+All arithmetic is exact. These are proved for every tank that the program accepts, with or without `--by-cycle`, against the model in src/model.stet:
 - Evaporation and top-offs leave the amount of nitrate as it was.
 - Without `--safe-change`, the recommended change fits in the tank, and holds the ceiling on every day of every cycle, forever.
 - Every smaller change, including one liter less, goes over the ceiling on some day.
@@ -89,20 +104,21 @@ All arithmetic is exact. These are proved for every tank that the program accept
 - The shorter interval that's found is the longest that gives a plan, and one is found if any would. Whether some `--safe-change` would give a plan is decided correctly too.
 - Options that pass their checks get a table and a verdict, both about that tank and that ceiling. The exit code is then 0 just when there's a change or a plan to recommend.
 - The routine's table starts from the tank that the catch-up leaves, or else today's, and each change is judged from there. It follows your `--change`, or else the recommended change, or else the largest that's allowed.
-- Each table has a row for each day, with none skipped, and that row's digits read as the model's water, nitrate and concentration, rounded as NOTES.md says.
+- Each daily table has a row for each day, with none skipped, and that row's digits read as the model's water, nitrate and concentration, rounded as NOTES.md says.
+- With `--by-cycle`, the routine's table has a row for each cycle, with none skipped. Its digits read as the cycle's number, the day of its change, its highest concentration, and the concentration that the daily table's tank is left with on that day. A peak is marked `OVER` just when some day of its cycle is above the ceiling.
 - Rounding a concentration never moves it across the ceiling, and the end of a day, or what a change leaves, is marked `OVER` just when it's above it.
 - The peak quoted for the first cycle, or for a tank of replacement water, is that cycle's highest concentration. The first cycle's is quoted with the first day whose figure is that high.
 - The long-run peak is the number that the cycles' peaks approach, and "rises without limit" is said only when that's so.
 - A change holds the ceiling just when neither the first cycle nor its long-run peak is above it, so the evidence can't contradict the advice.
 - The verdict opens with the plan's answer, or with its catch-up and then that answer, and the sentences that quote a peak or judge a change have the proved figures and words in them.
-- The program's own code can't stop with an internal error, unless a count of days overflows, which takes 2^63 rows. That doesn't cover the libraries, or running out of memory.
+- The program's own code can't stop with an internal error, unless a daily table's count of days overflows, which takes 2^63 rows. That doesn't cover the libraries, or running out of memory.
 
 The proofs start at the parsed options, and stop at each row or sentence. These are only tested:
 - Parsing the command line, and the messages for a bad option.
-- The summary, the rest of the table's `Then` column, and measurements that are repeated as you typed them, such as the ceiling.
+- The summary, the rest of the daily table's `Then` column, the widths of the columns, and measurements that are repeated as you typed them, such as the ceiling.
 - The remedies that are offered when no change can do it, and the lines that name a shorter interval or suggest `--safe-change`.
 - The rest of the wording, which changes besides your `--change` are judged under the advice, and how the lines are put together and printed.
 
-The tests run the whole command on drawn options, and compare its exit code and every byte of its output with a plain version in src/reference.tests, which walks through each day in exact arithmetic. They draw small tanks with round numbers, tanks of any size, and ceilings within a millionth of where the advice changes, with and without `--safe-change`. Their cycles are at most 13 days long, and test/run.sh tries longer ones, and a catch-up of 60 changes in the largest tank. Other tests compare the forecast and the advice with a simulation in floats.
+The tests run the whole command on drawn options, and compare its exit code and every byte of its output with a plain version in src/reference.tests, which walks through each day in exact arithmetic. They draw small tanks with round numbers, tanks of any size, and ceilings within a millionth of where the advice changes, with and without `--safe-change` and `--by-cycle`. Their cycles are at most 13 days long, and test/run.sh tries longer ones, and a catch-up of 60 changes in the largest tank. Another test compares the output with `--by-cycle` and without it, and others compare the forecast and the advice with a simulation in floats.
 
-Exact fractions grow with each change, so a very long forecast slows down. A century of weekly changes prints in under a second, and a century of daily ones in about seven.
+Exact fractions grow with each change, so a very long forecast slows down. A century of weekly changes prints in under a second, and a century of daily ones in about seven. With `--by-cycle` it's a little quicker, and a cycle's length makes almost no difference.
