@@ -92,32 +92,44 @@ The first change is today, on the full tank. Each later one ends the next day, a
 If there's no plan, the program says why, and names the longest shorter `--every` that would give one, if any would. Without `--safe-change`, it suggests the option when no change can do it but a plan could.
 
 ## What's proved and what's tested
-All arithmetic is exact. These are proved for every tank that the program accepts, with or without `--by-cycle`, against the model in src/model.stet:
+All arithmetic is exact. The rules below are proved for every tank that the program accepts, with or without `--by-cycle`. They're about the model in src/model.stet, which assumes that production and evaporation are the same each day, and that you keep to the schedule above.
+
+The advice:
 - Evaporation and top-offs leave the amount of nitrate as it was.
 - Without `--safe-change`, the recommended change fits in the tank, and holds the ceiling on every day of every cycle, forever.
 - Every smaller change, including one liter less, goes over the ceiling on some day.
-- The answer is that no change can do it only when no whole-liter change holds the ceiling, and the reason that's picked is true.
-- "Holds the ceiling" or "goes over" is decided correctly for any change that you ask about.
-- With `--safe-change`, no change in the plan exceeds it, the catch-up has at most 60 changes, and all but its last are the safe change. From then on, the routine holds the ceiling forever.
-- No safe catch-up, with changes of any sizes, works with fewer changes, or with as many and a smaller last one. No smaller routine change holds.
-- The answer is that there's no plan only when there's none, and the reason that's picked is true.
-- The shorter interval that's found is the longest that gives a plan, and one is found if any would. Whether some `--safe-change` would give a plan is decided correctly too.
-- Options that pass their checks get a table and a verdict, both about that tank and that ceiling. The exit code is then 0 just when there's a change or a plan to recommend.
-- The routine's table starts from the tank that the catch-up leaves, or else today's, and each change is judged from there. It follows your `--change`, or else the recommended change, or else the largest that's allowed.
-- Each daily table has a row for each day, with none skipped, and that row's digits read as the model's water, nitrate and concentration, rounded as NOTES.md says.
-- With `--by-cycle`, the routine's table has a row for each cycle, with none skipped. Its digits read as the cycle's number, the day of its change, its highest concentration, and the concentration that the daily table's tank is left with on that day. A peak is marked `OVER` just when some day of its cycle is above the ceiling.
-- Rounding a concentration never moves it across the ceiling, and the end of a day, or what a change leaves, is marked `OVER` just when it's above it.
-- The peak quoted for the first cycle, or for a tank of replacement water, is that cycle's highest concentration. The first cycle's is quoted with the first day whose figure is that high.
-- The long-run peak is the number that the cycles' peaks approach, and "rises without limit" is said only when that's so.
-- A change holds the ceiling just when neither the first cycle nor its long-run peak is above it, so the evidence can't contradict the advice.
-- The verdict opens with the plan's answer, or with its catch-up and then that answer, and the sentences that quote a peak or judge a change have the proved figures and words in them.
-- The program's own code can't stop with an internal error, unless a daily table's count of days overflows, which takes 2^63 rows. That doesn't cover the libraries, or running out of memory.
+- You're told that no change can do it only when no whole-liter change holds the ceiling. The reason that's picked is true.
+- The verdict opens with that answer, or with the catch-up and then the answer.
+- Options that pass their checks get a table and a verdict, both about your tank and your ceiling. The exit code is then 0 just when there's a change or a plan to recommend, even if your own `--change` goes over.
 
-The proofs start at the parsed options, and stop at each row or sentence. These are only tested:
-- Parsing the command line, and the messages for a bad option.
-- The summary, the rest of the daily table's `Then` column, the widths of the columns, and measurements that are repeated as you typed them, such as the ceiling.
-- The remedies that are offered when no change can do it, and the lines that name a shorter interval or suggest `--safe-change`.
+Plans with `--safe-change`:
+- No change in the plan exceeds the safe change. The catch-up has at most 60 changes, and all but its last are the safe change.
+- After the catch-up, the routine holds the ceiling forever, and no smaller routine change does. During the catch-up the tank may go over, even if it's under today.
+- No safe catch-up, with changes of any sizes, works with fewer changes, or with as many and a smaller last one.
+- You're told that there's no plan only when there's none. The reason that's picked is true.
+- If a shorter `--every` would give a plan, the longest one is found. Whether some `--safe-change` would give a plan is decided correctly too.
+
+The tables:
+- The routine's table starts from the tank that the catch-up leaves, or else today's. It follows your `--change`, or else the recommended change, or else the largest that's allowed.
+- A daily table skips no day. Each row's day, water, nitrate and concentration are right, rounded as NOTES.md says.
+- With `--by-cycle`, no cycle is skipped, and each row's `Cycle` and `Day` are right. `Peak` is the highest of the cycle's days, and `After` is what the daily table's tank is left with on that day.
+- The end of a day, a `Peak`, an `After` or what a change leaves is marked `OVER` just when it's above the ceiling. Rounding never moves a concentration across the ceiling.
+
+The peaks in the verdict:
+- "Holds the ceiling" or "goes over" is right for each change that's judged, starting from the same tank as the routine's table.
+- The long-run peak is the number that the cycles' peaks approach, rounded up. "Rises without limit" is said only when that's so.
+- A change goes over just when the first cycle or the long run is above the ceiling. So if only the first cycle is, "goes over" stands beside a long-run peak that's under the ceiling.
+- The peak quoted for the first cycle, or for a tank of replacement water, is that cycle's highest concentration. The first cycle's comes with the first day whose figure is that high.
+
+It's also proved that the program's own code can't stop with an internal error, short of printing 2^63 rows. That doesn't cover the libraries, or running out of memory.
+
+The proofs start once the options have been read, and stop at each row or sentence. These are only tested:
+- Reading the command line, and the messages for a bad option.
+- The liters and the concentration in a daily table's `Then` column, and its `OVER` after a top-off with no change.
+- The summary, the columns' names and widths, and the options that the verdict repeats, such as the ceiling and the days between changes.
+- The words that give a reason, the remedy that follows it, and the lines that name a shorter interval or suggest `--safe-change`.
 - The rest of the wording, which changes besides your `--change` are judged under the advice, and how the lines are put together and printed.
+- That `--by-cycle` leaves everything but the routine's table the same, word for word.
 
 The tests run the whole command on drawn options, and compare its exit code and every byte of its output with a plain version in src/reference.tests, which walks through each day in exact arithmetic. They draw small tanks with round numbers, tanks of any size, and ceilings within a millionth of where the advice changes, with and without `--safe-change` and `--by-cycle`. Their cycles are at most 13 days long, and test/run.sh tries longer ones, and a catch-up of 60 changes in the largest tank. Another test compares the output with `--by-cycle` and without it, and others compare the forecast and the advice with a simulation in floats.
 
