@@ -586,6 +586,68 @@ test "the help lists --by-cycle, with no value" with scenarios {
   })
 }
 
+test "a keeper who needs no changes is told to keep topping off" with scenarios {
+  options = "--nitrate 35 --production 0 --cycles 1"
+  printed = """
+    Tank:     100 L at 35 mg/L, with a ceiling of 40 mg/L
+    Each day: 0 mg of nitrate is made, and 1 L evaporates
+    Changes:  every 7 days, with water at 5 mg/L
+    Top-offs: just before each change
+
+    Forecast with no water changes, at the end of each day:
+      Day   Water L  Nitrate mg     mg/L       Then
+        1     99.00     3500.00    35.36
+        2     98.00     3500.00    35.72
+        3     97.00     3500.00    36.09
+        4     96.00     3500.00    36.46
+        5     95.00     3500.00    36.85
+        6     94.00     3500.00    37.24
+        7     93.00     3500.00    37.64       top off 7 L -> 35.00
+
+    No water change is needed to keep nitrate at or below 40 mg/L.
+      Keep topping off every 7 days.
+      0 L holds the ceiling. In the long run, each cycle peaks at 37.64 mg/L.
+    """
+  with_tool(() => expect_output(options, 0, printed))
+}
+
+test "top-offs are still needed after a catch-up, at the shorter interval" with scenarios {
+  options = "--nitrate 50 --production 0 --top-off-every 3 --safe-change 30 --cycles 1 --by-cycle"
+  printed = """
+    Tank:     100 L at 50 mg/L, with a ceiling of 40 mg/L
+    Each day: 0 mg of nitrate is made, and 1 L evaporates
+    Changes:  every 7 days, with water at 5 mg/L
+    Top-offs: every 3 days, and just before each change
+    Safe:     up to 30 L in one change
+
+    Catch-up, from today:
+      Day   Water L  Nitrate mg     mg/L       Then
+        0    100.00     5000.00    50.00 OVER  change 25 L -> 38.75
+
+    Forecast with no water changes, in mg/L for each cycle:
+    Cycle   Day     Peak         After
+        1     7    39.95         38.75
+
+    Catch up first: change 25 L today.
+    Then, counting from day 0:
+    No water change is needed to keep nitrate at or below 40 mg/L.
+      Keep topping off every 3 days.
+      0 L holds the ceiling. In the long run, each cycle peaks at 39.95 mg/L.
+    """
+  with_tool(() => expect_output(options, 0, printed))
+}
+
+test "the reminder to top off names the shorter of the two intervals" with scenarios {
+  (options, reminder) = each(
+    ("--top-off-every 200", "Keep topping off every 7 days."),
+    ("--top-off-every 1", "Keep topping off every day."),
+    ("--every 1 --change 10", "Keep topping off every day."),
+  )
+  with_tool(() => {
+    expect verdict_for("--production 0 {options}").1[1] == reminder
+  })
+}
+
 table BadOption   | options: Str                      | message: Str {
   empty_tank      | "--volume 0"                      | "--volume: has to be more than 0"
   negative        | "--production -1"                 | "--production: can't be negative"
