@@ -1,4 +1,4 @@
-// Tanks for the other modules' tests.
+// Tanks and helpers for the other modules' tests.
 import ./fraction { Fraction }
 import ./routine { Amount, Routine, Volume }
 
@@ -74,4 +74,10 @@ pub fn in_mg_per_liter(level: Fraction) -> F64 {
 // A float loses about eight digits in a tank that's down to its last microliter.
 pub fn is_near(expected: F64, actual: F64) -> Bool {
   (actual - expected).abs() <= 1e-7 * max(expected, 1.0)
+}
+
+// Reads the "every day" or "every 3 days" that follows these words, if the text has one.
+pub fn interval_after(text: Str, words: Str) -> Int? {
+  rest = try text.cut_text("{words} every ").1
+  if rest.starts_with("day") { 1 } else { rest.cut(' ').0.to_int() }
 }

@@ -1,5 +1,6 @@
 import ./plan { smallest_change }
-import ./samples { Sample, usual }
+import ./safe_plan { safe_plan }
+import ./samples { Sample, interval_after, usual }
 
 expect peak_day(usual, 40) == 7
 expect peak_day(Routine { ..usual, evaporation: 10, top_off_every: 3 }, 40) == 6
@@ -92,4 +93,34 @@ test "with no plan, the keeper's own change is judged on today's tank" {
       "  Catching up would take more than 60 changes.",
       "  22 L goes over. In the long run, each cycle peaks at 39.59 mg/L.",
     ]
+}
+
+test "a keeper who needs no changes stays under by doing just what the verdict says" (
+  sample: Sample,
+  headroom: u8,
+) {
+  routine = Routine { ..sample.routine(), production: 0 }
+  ceiling = Amount(headroom % 20)
+  if smallest_change(routine, ceiling) is :change(0) {
+    expect_to_stay_under(verdict(routine, ceiling, :change(0), none), routine, [], ceiling)
+  }
+
+  safe = Count.of(routine.largest_change()) else return
+  plan = safe_plan(routine, ceiling, safe)
+  if plan is :plan(catch_up, 0) {
+    text = safe_verdict(routine, ceiling, safe, plan, none)
+    expect_to_stay_under(text, routine, catch_up, ceiling)
+  }
+}
+
+// Follows the tank for a year after its catch-up, and tops it off only if the text says to.
+fn expect_to_stay_under(text: Str, routine: Routine, catch_up: [Size], ceiling: Amount) {
+  interval = interval_after(text, "topping off")
+  var tank = tank_after(routine, catch_up)
+  for day in 1..=365 {
+    expect routine.evaporation < tank.water
+    tank.evaporate(routine.evaporation)
+    expect not tank.concentration().is_above(ceiling.units)
+    if interval is some(days) and day % days == 0 { tank.top_off(routine.volume) }
+  }
 }
