@@ -20,7 +20,7 @@ None.
 - The long-run peak is the exact number that the peaks approach, rounded up. If they fall toward exactly 19, it's quoted as 19.00, though the table shows 19.01 for good.
 - Only `--safe-change` caps a change. Without it, anything up to the whole tank may be recommended.
 - A peak exactly at the ceiling holds it.
-- A tank that makes no nitrate, and stays under the ceiling as it evaporates, is told that it needs no change.
+- A tank that makes no nitrate, and stays under the ceiling as it evaporates, is told that it needs no change. If any water evaporates, the next line says to keep topping off, at the shorter of `--every` and `--top-off-every`. That's so after a catch-up too.
 - A routine in which the tank would run dry before a top-off is refused as a bad option, with no forecast. So is a `--change` that's more than the tank holds.
 - A `--safe-change` that's below 1, above the volume or below `--change` is refused by name, even if `--change` is too large for the tank as well.
 - A `--top-off-every` that's longer than `--every` adds no top-offs.

@@ -103,6 +103,7 @@ test "a tank that makes no nitrate needs no change" with scenarios {
         0,
         [
           "No water change is needed to keep nitrate at or below 40 mg/L.",
+          "Keep topping off every 7 days.",
           "0 L holds the ceiling. In the long run, each cycle peaks at 21.51 mg/L.",
         ],
       )

@@ -262,6 +262,10 @@ fn Request.verdict(self, start: Ratio, best: Int?, sizes: [Int]) -> List<Text> {
   if best is some(liters) {
     advice = "Change {liters} L {schedule(@days)}. That's the least that keeps {goal}."
     lines.push(if liters == 0 { "No water change is needed to keep {goal}." } else { advice })
+    if liters == 0 and @evaporation > 0 {
+      lines.push("Keep topping off {schedule(min(@days, @top_off_every else @days))}.")
+    }
+
     judged.push(liters)
     if liters > 0 { judged.push(liters - 1) }
   } else {

@@ -142,6 +142,9 @@ fn advice(routine: Routine, start: Tank, ceiling: Amount, least: Size, chosen: S
   var lines = List<Text>(), compared: List<Size> = [least]
   if least == 0 {
     lines.push("No water change is needed to keep {goal(ceiling)}.")
+    if routine.evaporation > 0 {
+      lines.push("Keep topping off {every_so_many(routine.top_off_every)}.")
+    }
   } else {
     schedule = every_so_many(routine.change_every)
     lines.push("Change {least} L {schedule}. That's the least that keeps {goal(ceiling)}.")
