@@ -23,7 +23,7 @@ None.
 - A tank that makes no nitrate, and stays under the ceiling as it evaporates, is told that it needs no change. If any water evaporates, the next line says to keep topping off, at the shorter of `--every` and `--top-off-every`. That's so after a catch-up too.
 - A routine in which the tank would run dry before a top-off is refused as a bad option, with no forecast. So is a `--change` that's more than the tank holds.
 - A `--safe-change` that's below 1, above the volume or below `--change` is refused by name, even if `--change` is too large for the tank as well.
-- A `--top-off-every` that's longer than `--every` adds no top-offs.
+- A `--top-off-every` that's longer than `--every` adds no top-offs. If it's shorter and doesn't divide it evenly, the summary says that they're counted from the last change.
 - If several things prevent an answer, the first of these is given: the tank starts above the ceiling, it goes over before the first change, the replacement water has too much nitrate, or the change would need the last fraction of a liter.
 - If the tank goes over before the first change, the first cycle's peak is quoted with the first day on which the daily table shows that figure. A later day may tie with it, or be higher by less than the last digit.
 - A remedy is only offered if it can remove the obstacle that's named, though another may be behind it. For a tank that goes over before the first change, those are a lower start, more frequent changes and more frequent top-offs. If none is enough alone, the keeper is told that it takes the first two together, or else that the tank makes too much.

@@ -12,7 +12,7 @@ It prints:
     Tank:     100 L at 20 mg/L, with a ceiling of 40 mg/L
     Each day: 100 mg of nitrate is made, and 1 L evaporates
     Changes:  every 7 days, with water at 5 mg/L
-    Top-offs: every 3 days, and just before each change
+    Top-offs: every 3 days, counted from the last change, and just before each change
 
     Forecast with 21 L changes, at the end of each day:
       Day   Water L  Nitrate mg     mg/L       Then

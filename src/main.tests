@@ -209,7 +209,7 @@ test "one change today can be the whole catch-up, and --change doesn't alter it"
     Tank:     100 L at 35 mg/L, with a ceiling of 40 mg/L
     Each day: 100 mg of nitrate is made, and 1 L evaporates
     Changes:  every 7 days, with water at 5 mg/L
-    Top-offs: every 3 days, and just before each change
+    Top-offs: every 3 days, counted from the last change, and just before each change
     Safe:     up to 25 L in one change
 
     Catch-up, from today:
@@ -618,7 +618,7 @@ test "top-offs are still needed after a catch-up, at the shorter interval" with 
     Tank:     100 L at 50 mg/L, with a ceiling of 40 mg/L
     Each day: 0 mg of nitrate is made, and 1 L evaporates
     Changes:  every 7 days, with water at 5 mg/L
-    Top-offs: every 3 days, and just before each change
+    Top-offs: every 3 days, counted from the last change, and just before each change
     Safe:     up to 30 L in one change
 
     Catch-up, from today:

@@ -163,6 +163,8 @@ fn Request.catch_up(self, sizes: [Int]) -> List<Int>? {
 
 fn Request.summary(self) -> List<Text> {
   extra = match @top_off_every {
+    some(days) if days < @days and @days % days > 0 =>
+      "{schedule(days)}, counted from the last change, and "
     some(days) if days < @days => "{schedule(days)}, and "
     else => ""
   }

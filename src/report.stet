@@ -10,8 +10,10 @@ import ./tank { Tank }
 pub fn summary(routine: Routine, ceiling: Amount, safe: Count?) -> Text {
   top_offs = if routine.top_off_every == routine.change_every {
     ""
-  } else {
+  } else if routine.change_every % routine.top_off_every == 0 {
     "{every_so_many(routine.top_off_every)}, and "
+  } else {
+    "{every_so_many(routine.top_off_every)}, counted from the last change, and "
   }
 
   tank = "{plain(routine.volume)} L at {plain(routine.nitrate)} mg/L"
