@@ -674,6 +674,93 @@ test "the summary says how to count top-offs that don't divide the cycle" with s
   with_tool(() => expect_output(options, 0, printed))
 }
 
+test "water that's above the ceiling is named along with a late first change" with scenarios {
+  options = "--nitrate 35 --replacement 45 --cycles 1 --by-cycle"
+  printed = """
+    Tank:     100 L at 35 mg/L, with a ceiling of 40 mg/L
+    Each day: 100 mg of nitrate is made, and 1 L evaporates
+    Changes:  every 7 days, with water at 45 mg/L
+    Top-offs: just before each change
+
+    Forecast with 100 L changes, in mg/L for each cycle:
+    Cycle   Day     Peak         After
+        1     7    45.17 OVER    45.00 OVER
+
+    No water change can keep nitrate at or below 40 mg/L.
+      It reaches 45.17 mg/L on day 7, before any water is changed.
+      Bring it down first, or try changing more often.
+      The replacement water also has too much: a tank of it reaches 55.92 mg/L in one cycle.
+      The forecast shows the largest change, and isn't advice.
+    """
+  with_tool(() => expect_output(options, 1, printed))
+}
+
+test "water that goes over in a cycle is named along with a high start" with scenarios {
+  options = "--nitrate 50 --replacement 35 --change 50 --cycles 1 --by-cycle"
+  printed = """
+    Tank:     100 L at 50 mg/L, with a ceiling of 40 mg/L
+    Each day: 100 mg of nitrate is made, and 1 L evaporates
+    Changes:  every 7 days, with water at 35 mg/L
+    Top-offs: just before each change
+
+    Forecast with 50 L changes, in mg/L for each cycle:
+    Cycle   Day     Peak         After
+        1     7    61.30 OVER    46.00 OVER
+
+    No water change can keep nitrate at or below 40 mg/L.
+      The tank starts at 50 mg/L, which is already above that.
+      Bring it down first, and run this again with the new reading.
+      The replacement water also has too much: a tank of it reaches 45.17 mg/L in one cycle.
+      50 L goes over. In the long run, each cycle peaks at 52.69 mg/L.
+    """
+  with_tool(() => expect_output(options, 1, printed))
+}
+
+test "water isn't blamed for a tank that would go over with none in it" with scenarios {
+  options = "--production 600 --cycles 1 --by-cycle"
+  printed = """
+    Tank:     100 L at 20 mg/L, with a ceiling of 40 mg/L
+    Each day: 600 mg of nitrate is made, and 1 L evaporates
+    Changes:  every 7 days, with water at 5 mg/L
+    Top-offs: just before each change
+
+    Forecast with 100 L changes, in mg/L for each cycle:
+    Cycle   Day     Peak         After
+        1     7    66.67 OVER     5.00
+
+    No water change can keep nitrate at or below 40 mg/L.
+      It reaches 66.67 mg/L on day 7, before any water is changed.
+      Try changing more often.
+      The forecast shows the largest change, and isn't advice.
+    """
+  with_tool(() => expect_output(options, 1, printed))
+}
+
+test "the water is blamed from a millionth past each limit" with scenarios {
+  (options, peak) = each(
+    // A week can start at 30.2 mg/L.
+    ("--replacement 30.2", none),
+    ("--replacement 30.200001", some("40.01")),
+    ("--replacement 30.200002 --ceiling 40.000001", some("40.000003")),
+
+    // A tank with no nitrate ends the cycle right at the ceiling, and then just above it.
+    ("--every 5 --production 760", some("45.27")),
+    ("--every 5 --production 760.000001", none),
+
+    // Any tank goes over, so only water that's above the ceiling itself is to blame.
+    ("--production 600 --replacement 40", none),
+    ("--production 600 --replacement 40.000001", some("88.18")),
+  )
+  with_tool(() => {
+    lines = verdict_for("--nitrate 50 {options}").1
+    match peak {
+      some(figure) => expect lines[3]
+        == "The replacement water also has too much: a tank of it reaches {figure} mg/L in one cycle."
+      none => expect not lines.any(line => line.contains("replacement"))
+    }
+  })
+}
+
 table BadOption   | options: Str                      | message: Str {
   empty_tank      | "--volume 0"                      | "--volume: has to be more than 0"
   negative        | "--production -1"                 | "--production: can't be negative"
