@@ -8,7 +8,7 @@ import ./cycle {
 import ./figures { every_so_many, figure_below, level, plain, reaches_figure }
 import ./forecast { is_left_by, start_day, tank_after }
 import ./model { Ratio, figure, holds_forever, is_peak, last_digit, tankful }
-import ./plan { Obstacle, Plan, is_enough }
+import ./plan { Obstacle, Plan, is_enough, overshoots_from }
 import ./routine { Amount, Count, Routine }
 import ./safe_plan { SafePlan, Shortfall, can_be_planned, longest_interval, max_catch_up_changes }
 import ./tank { Tank }
@@ -191,6 +191,13 @@ fn reason(routine: Routine, ceiling: Amount, shortfall: Shortfall) -> Text {
   }
 }
 
+// Whether the replacement water is above the ceiling, or is what takes a tank of it over.
+spec fn is_water_to_blame(routine: Routine, ceiling: Amount) -> Bool {
+  routine.replacement > ceiling
+    or overshoots_from(routine, tankful(routine, routine.replacement), ceiling)
+      and not overshoots_from(routine, tankful(routine, 0), ceiling)
+}
+
 // Returns the reason, and then what the keeper could do about it.
 fn explanation(routine: Routine, ceiling: Amount, obstacle: Obstacle) -> List<Text> {
   claim if obstacle is :first_change_too_late {
@@ -201,6 +208,15 @@ fn explanation(routine: Routine, ceiling: Amount, obstacle: Obstacle) -> List<Te
   claim if obstacle is :replacement_too_high {
     quoted = level(peak_from(routine, routine.replacement), ceiling)
     result[0].ends_with(" reaches {quoted} mg/L in one cycle.")
+  }
+
+  // An earlier obstacle never hides bad water, and good water is never blamed.
+  claim if obstacle is :starts_above | :first_change_too_late
+      and is_water_to_blame(routine, ceiling) {
+    quoted = level(peak_from(routine, routine.replacement), ceiling)
+    result.size == 3 and result[2].ends_with(" reaches {quoted} mg/L in one cycle.")
+  } else {
+    result.size == 2
   }
 
   match obstacle {

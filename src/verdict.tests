@@ -64,6 +64,24 @@ fn removes(obstacle: Obstacle, remedied: Routine, ceiling: Amount) -> Bool {
   smallest_change(remedied, ceiling) != :impossible(obstacle)
 }
 
+test "a keeper never has to follow a remedy to learn that the water is bad" (
+  sample: Sample,
+  headroom: u8,
+) {
+  routine = sample.routine()
+  ceiling = Amount(headroom % 20)
+  plan = smallest_change(routine, ceiling)
+  if plan is :change(_) { return }
+
+  // Cleaner water would make the difference, or a change would take a tank at the ceiling over it.
+  needs_cleaner_water = can_be_planned(Routine { ..routine, replacement: 0 }, ceiling)
+    and smallest_change(Routine { ..routine, nitrate: 0 }, ceiling)
+      == :impossible(:replacement_too_high)
+  if needs_cleaner_water or routine.replacement > ceiling {
+    expect verdict(routine, ceiling, plan, none).contains("The replacement water")
+  }
+}
+
 const high = Routine { ..usual, nitrate: 80 }
 
 test "a catch-up comes first, and each change is judged on the tank that it leaves" {
