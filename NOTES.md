@@ -27,6 +27,7 @@ None.
 - If several things prevent an answer, the first of these is given: the tank starts above the ceiling, it goes over before the first change, the replacement water has too much nitrate, or the change would need the last fraction of a liter.
 - If the tank goes over before the first change, the first cycle's peak is quoted with the first day on which the daily table shows that figure. A later day may tie with it, or be higher by less than the last digit.
 - A remedy is only offered if it can remove the obstacle that's named, though another may be behind it. For a tank that goes over before the first change, those are a lower start, more frequent changes and more frequent top-offs. If none is enough alone, the keeper is told that it takes the first two together, or else that the tank makes too much.
+- If the tank starts above the ceiling or goes over before the first change, the line after the remedy names the replacement water if that's to blame too. It is if it's above the ceiling itself, or if a tank of it goes over in one cycle and a tank with no nitrate doesn't.
 - If no change can do it, but some `--safe-change` would give a plan, the remedy is followed by a line that says to add one.
 - If no change can do it, the forecast shows the largest whole-liter change, unless `--change` names another. If there's no plan, it shows the safe change instead of the largest, from today's tank.
 - A tank that's under the ceiling today may go over it during its catch-up. Those figures are marked like any others.

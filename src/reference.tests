@@ -308,7 +308,7 @@ fn Request.reason(self) -> List<Text> {
     return [
       "The tank starts at {typed(@nitrate)} mg/L, which is already above that.",
       "Bring it down first, and run this again with the new reading.",
-    ]
+    ] + @blame_for_water()
   }
 
   first = @peak(@full_at(@nitrate))
@@ -318,7 +318,7 @@ fn Request.reason(self) -> List<Text> {
     return [
       "It reaches {@figure(first)} mg/L on day {index + 1}, before any water is changed.",
       @early_remedy(),
-    ]
+    ] + @blame_for_water()
   }
 
   fresh = @peak(@full_at(@replacement))
@@ -333,6 +333,17 @@ fn Request.reason(self) -> List<Text> {
     "It would take a change of over {@whole_liters()} L, and the tank doesn't hold another whole liter.",
     "Changing all {typed(@volume)} L would do it.",
   ]
+}
+
+fn Request.blame_for_water(self) -> List<Text> {
+  fresh = @peak(@full_at(@replacement))
+  if @replacement > @ceiling or @is_over(fresh) and not @is_over(@peak(whole(0))) {
+    return [
+      "The replacement water also has too much: a tank of it reaches {@figure(fresh)} mg/L in one cycle.",
+    ]
+  }
+
+  []
 }
 
 // Says why there's no safe plan, and tries every shorter interval.

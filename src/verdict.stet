@@ -8,7 +8,7 @@ import ./cycle {
 import ./figures { every_so_many, figure_below, level, plain, reaches_figure }
 import ./forecast { is_left_by, start_day, tank_after }
 import ./model { Ratio, figure, holds_forever, is_peak, last_digit, tankful }
-import ./plan { Obstacle, Plan, is_enough, overshoots_from }
+import ./plan { Obstacle, Plan, decides_one_cycle, is_enough, is_safe_start, overshoots_from }
 import ./routine { Amount, Count, Routine }
 import ./safe_plan { SafePlan, Shortfall, can_be_planned, longest_interval, max_catch_up_changes }
 import ./tank { Tank }
@@ -198,7 +198,7 @@ spec fn is_water_to_blame(routine: Routine, ceiling: Amount) -> Bool {
       and not overshoots_from(routine, tankful(routine, 0), ceiling)
 }
 
-// Returns the reason, and then what the keeper could do about it.
+// Returns the reason, what the keeper could do about it, and then any warning about the water.
 fn explanation(routine: Routine, ceiling: Amount, obstacle: Obstacle) -> List<Text> {
   claim if obstacle is :first_change_too_late {
     quoted = level(peak_from(routine, routine.nitrate), ceiling)
@@ -223,14 +223,14 @@ fn explanation(routine: Routine, ceiling: Amount, obstacle: Obstacle) -> List<Te
     :starts_above => [
       "The tank starts at {plain(routine.nitrate)} mg/L, which is already above that.",
       "Bring it down first, and run this again with the new reading.",
-    ]
+    ] + water_warning(routine, ceiling)
     :first_change_too_late => {
       peak = peak_from(routine, routine.nitrate)
       day = peak_day(routine, ceiling)
       [
         "It reaches {level(peak, ceiling)} mg/L on day {day}, before any water is changed.",
         early_remedy(routine, ceiling),
-      ]
+      ] + water_warning(routine, ceiling)
     }
     :replacement_too_high => {
       peak = peak_from(routine, routine.replacement)
@@ -244,6 +244,16 @@ fn explanation(routine: Routine, ceiling: Amount, obstacle: Obstacle) -> List<Te
       "Changing all {plain(routine.volume)} L would do it.",
     ]
   }
+}
+
+// Returns a line about the replacement water, if it's to blame as well.
+fn water_warning(routine: Routine, ceiling: Amount) -> List<Text> {
+  takes_tank_over =
+    lasts_a_cycle(routine, 0, ceiling) and not lasts_a_cycle(routine, routine.replacement, ceiling)
+  if routine.replacement <= ceiling and not takes_tank_over { return [] }
+
+  peak = level(peak_from(routine, routine.replacement), ceiling)
+  ["The replacement water also has too much: a tank of it reaches {peak} mg/L in one cycle."]
 }
 
 // Says what could get the tank to its first change without going over.
@@ -265,7 +275,10 @@ fn early_remedy(routine: Routine, ceiling: Amount) -> Str {
 }
 
 fn lasts_a_cycle(routine: Routine, start: Amount, ceiling: Amount) -> Bool {
-  not peak_from(routine, start).is_above(ceiling.units)
+  claim result == not overshoots_from(routine, tankful(routine, start), ceiling)
+
+  proof decides_one_cycle(routine, tankful(routine, start), ceiling)
+  is_safe_start(routine, Tank(routine.volume, start), ceiling)
 }
 
 // Daily changes come with daily top-offs, so if topping off helps, changing does too.
