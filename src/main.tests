@@ -761,6 +761,42 @@ test "the water is blamed from a millionth past each limit" with scenarios {
   })
 }
 
+test "a change that works after the first week goes over at first" with scenarios {
+  options = "--nitrate 35 --change 50 --cycles 2 --by-cycle"
+  printed = """
+    Tank:     100 L at 35 mg/L, with a ceiling of 40 mg/L
+    Each day: 100 mg of nitrate is made, and 1 L evaporates
+    Changes:  every 7 days, with water at 5 mg/L
+    Top-offs: just before each change
+
+    Forecast with 50 L changes, in mg/L for each cycle:
+    Cycle   Day     Peak         After
+        1     7    45.17 OVER    23.50
+        2    14    32.80         17.75
+
+    No water change can keep nitrate at or below 40 mg/L.
+      It reaches 45.17 mg/L on day 7, before any water is changed.
+      Bring it down first, or try changing more often.
+      Add --safe-change LITERS for a catch-up plan.
+      50 L goes over at first. In the long run, each cycle peaks at 20.44 mg/L.
+    """
+  with_tool(() => expect_output(options, 1, printed))
+}
+
+test "at first is only said if the exact long-run peak is below the ceiling" with scenarios {
+  (options, outcome, peak) = each(
+    ("--change 20 --replacement 4.999999", "20 L goes over at first", "40.00"),
+    ("--change 20", "20 L goes over", "40.00"),
+    ("--change 20 --replacement 5.000001", "20 L goes over", "40.01"),
+    ("--change 100 --replacement 33", "100 L goes over", "40.00"),
+    ("--change 0 --production 0", "0 L goes over", "50.00"),
+  )
+  with_tool(() => {
+    expect verdict_for("--nitrate 50 --evaporation 0 {options}").1.last()
+      == "{outcome}. In the long run, each cycle peaks at {peak} mg/L."
+  })
+}
+
 table BadOption   | options: Str                      | message: Str {
   empty_tank      | "--volume 0"                      | "--volume: has to be more than 0"
   negative        | "--production -1"                 | "--production: can't be negative"
