@@ -73,6 +73,31 @@ pub spec fn holds_forever(routine: Routine, initial: Ratio, ceiling: Amount, lit
   }
 }
 
+// Whether nitrate stays at or below the ceiling on every day, from this cycle on.
+pub spec fn holds_from(
+  routine: Routine,
+  initial: Ratio,
+  ceiling: Amount,
+  liters: Int,
+  first: Int,
+) -> Bool {
+  every when: When {
+    if when.cycle >= first and 0 <= when.day <= routine.change_every {
+      not is_over(routine, initial, ceiling, liters, when.cycle, when.day)
+    }
+  }
+}
+
+// Whether there's a day after which nitrate is never over the ceiling again.
+pub spec fn holds_in_the_end(
+  routine: Routine,
+  initial: Ratio,
+  ceiling: Amount,
+  liters: Int,
+) -> Bool {
+  any first: Unlimited { holds_from(routine, initial, ceiling, liters, first.value) }
+}
+
 // An exact amount or concentration of nitrate. Its bottom is positive.
 pub spec data Ratio { top: Int, bottom: Int }
 

@@ -7,7 +7,7 @@ import ./cycle {
 }
 import ./figures { every_so_many, figure_below, level, plain, reaches_figure }
 import ./forecast { is_left_by, start_day, tank_after }
-import ./model { Ratio, figure, holds_forever, is_peak, last_digit, tankful }
+import ./model { Ratio, figure, holds_forever, holds_in_the_end, is_peak, last_digit, tankful }
 import ./plan { Obstacle, Plan, decides_one_cycle, is_enough, is_safe_start, overshoots_from }
 import ./routine { Amount, Count, Routine }
 import ./safe_plan { SafePlan, Shortfall, can_be_planned, longest_interval, max_catch_up_changes }
@@ -313,6 +313,11 @@ fn outlook(routine: Routine, start: Tank, ceiling: Amount, liters: Size) -> Text
 
   claim if holds_forever(routine, start.amount(), ceiling, liters) {
     result.starts_with("{liters} L holds the ceiling.")
+  } else if long_run_peak(routine, start, liters) is some(peak)
+      and peak.top() < ceiling.units * peak.bottom() {
+    // A routine that settles below the ceiling isn't written off, and the hope isn't a false one.
+    result.starts_with("{liters} L goes over at first.")
+      and holds_in_the_end(routine, start.amount(), ceiling, liters)
   } else {
     result.starts_with("{liters} L goes over.")
   }
