@@ -15,11 +15,13 @@ None.
 9. `--by-cycle` changes only the routine's table. I get the same summary, catch-up, verdict and exit code.
 10. With `--by-cycle`, no cycle is skipped, and each `After` is the concentration that the daily table's tank is left with on that day.
 11. A cycle's `Peak` is the highest that the daily table shows at the end of any of its days, even if a top-off has lowered it by the day of the change. So `--by-cycle` never hides a day that's over my ceiling.
+12. If I'm told that a change goes over "at first", there's a day after which it's never over again.
 
 ## Other rules
 - The long-run peak is the exact number that the peaks approach, rounded up. If they fall toward exactly 19, it's quoted as 19.00, though the table shows 19.01 for good.
 - Only `--safe-change` caps a change. Without it, anything up to the whole tank may be recommended.
 - A peak exactly at the ceiling holds it.
+- A change that goes over is said to do so "at first" just when its exact long-run peak is below the ceiling, even if that's rounded up to the ceiling's figure. Peaks that approach the ceiling itself may never get down to it.
 - A tank that makes no nitrate, and stays under the ceiling as it evaporates, is told that it needs no change. If any water evaporates, the next line says to keep topping off, at the shorter of `--every` and `--top-off-every`. That's so after a catch-up too.
 - A routine in which the tank would run dry before a top-off is refused as a bad option, with no forecast. So is a `--change` that's more than the tank holds.
 - A `--safe-change` that's below 1, above the volume or below `--change` is refused by name, even if `--change` is too large for the tank as well.

@@ -50,6 +50,12 @@ pub fn Fraction.is_above(self, number: Int) -> Bool {
   @numerator.compare(@denominator.mul_int(number)) > 0
 }
 
+pub fn Fraction.is_below(self, number: Int) -> Bool {
+  claim result == (@top() < number * @bottom())
+
+  @numerator.compare(@denominator.mul_int(number)) < 0
+}
+
 pub fn Fraction.exceeds(self, other: Fraction) -> Bool {
   claim result == @ratio().is_higher(other.ratio())
 

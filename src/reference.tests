@@ -291,7 +291,9 @@ fn Request.verdict(self, start: Ratio, best: Int?, sizes: [Int]) -> List<Text> {
 
   if @change is some(liters) and not judged.has(liters) { judged.push(liters) }
   for liters in judged {
-    outcome = if @holds(start, liters) { "holds the ceiling" } else { "goes over" }
+    recovers = @settled_peak(start, liters) is some(peak) and measured(@ceiling).exceeds(peak)
+    failure = if recovers { "goes over at first" } else { "goes over" }
+    outcome = if @holds(start, liters) { "holds the ceiling" } else { failure }
     trend = match @settled_peak(start, liters) {
       some(peak) => "In the long run, each cycle peaks at {@figure(peak)} mg/L."
       none => "Nitrate rises without limit."

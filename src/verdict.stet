@@ -7,7 +7,10 @@ import ./cycle {
 }
 import ./figures { every_so_many, figure_below, level, plain, reaches_figure }
 import ./forecast { is_left_by, start_day, tank_after }
-import ./model { Ratio, figure, holds_forever, holds_in_the_end, is_peak, last_digit, tankful }
+import ./model {
+  Ratio, Unlimited, When, figure, holds_forever, holds_from, holds_in_the_end, is_over, is_peak,
+  last_digit, level_from, passes, settles_at, start_of, stays_near, tankful,
+}
 import ./plan { Obstacle, Plan, decides_one_cycle, is_enough, is_safe_start, overshoots_from }
 import ./routine { Amount, Count, Routine }
 import ./safe_plan { SafePlan, Shortfall, can_be_planned, longest_interval, max_catch_up_changes }
@@ -327,13 +330,18 @@ fn outlook(routine: Routine, start: Tank, ceiling: Amount, liters: Size) -> Text
     none => result.ends_with(" rises without limit.")
   }
 
+  settled = long_run_peak(routine, start, liters)
   outcome = if is_enough(routine, start, ceiling, liters) {
     "holds the ceiling"
+  } else if settled is some(peak) and peak.is_below(ceiling.units) {
+    // Peaks that fall toward the ceiling itself may never reach it.
+    proof gets_under(routine, start.amount(), ceiling, liters, peak.ratio())
+    "goes over at first"
   } else {
     "goes over"
   }
 
-  trend = match long_run_peak(routine, start, liters) {
+  trend = match settled {
     some(peak) => "In the long run, each cycle peaks at {level(peak, ceiling)} mg/L."
     none => "Nitrate rises without limit."
   }

@@ -109,7 +109,7 @@ test "with no plan, the keeper's own change is judged on today's tank" {
     == [
       "There's no plan with changes of up to 22 L.",
       "  Catching up would take more than 60 changes.",
-      "  22 L goes over. In the long run, each cycle peaks at 39.59 mg/L.",
+      "  22 L goes over at first. In the long run, each cycle peaks at 39.59 mg/L.",
     ]
 }
 
