@@ -797,6 +797,44 @@ test "at first is only said if the exact long-run peak is below the ceiling" wit
   })
 }
 
+test "with no plan, daily top-offs are offered if they would give one" with scenarios {
+  options = "--evaporation 5 --safe-change 30 --cycles 1 --by-cycle"
+  printed = """
+    Tank:     100 L at 20 mg/L, with a ceiling of 40 mg/L
+    Each day: 100 mg of nitrate is made, and 5 L evaporates
+    Changes:  every 7 days, with water at 5 mg/L
+    Top-offs: just before each change
+    Safe:     up to 30 L in one change
+
+    Forecast with 30 L changes, in mg/L for each cycle:
+    Cycle   Day     Peak         After
+        1     7    41.54 OVER    20.40
+
+    There's no plan with changes of up to 30 L.
+      The routine would need larger changes.
+      Changing every 6 days would give one.
+      So would topping off every day.
+      The forecast shows the largest change, and isn't advice.
+    """
+  with_tool(() => expect_output(options, 1, printed))
+}
+
+test "daily top-offs are offered whatever stands in the way" with scenarios {
+  with_tool(() => {
+    expect verdict_for("--replacement 31 --safe-change 100").1[1..4] == [
+      "Even a tank of replacement water reaches 40.87 mg/L in one cycle.",
+      "Changing every 6 days would give one.",
+      "So would topping off every day.",
+    ]
+
+    expect verdict_for("--nitrate 118 --production 10 --replacement 0 --safe-change 2").1[1..4] == [
+      "Catching up would take more than 60 changes.",
+      "Changing every 2 days would give one.",
+      "So would topping off every day.",
+    ]
+  })
+}
+
 table BadOption   | options: Str                      | message: Str {
   empty_tank      | "--volume 0"                      | "--volume: has to be more than 0"
   negative        | "--production -1"                 | "--production: can't be negative"
