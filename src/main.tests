@@ -993,6 +993,33 @@ test "a tank of any size gets the reference's output" (drawn: Routine, extras: E
   })
 }
 
+test "daily top-offs are offered just when running with them gives a plan" (
+  sample: Sample,
+  extras: Extras,
+  size: u8,
+) with scenarios {
+  drawn = extras.request(sample.routine())
+  if drawn.whole_liters() == 0 { return }
+
+  safe = Int(size) % drawn.whole_liters() + 1
+  limited = Request { ..drawn, safe, change: none }
+  if limited.refusal() is not none { return }
+
+  // Top-offs seldom decide it at the drawn ceiling, so also try the lowest that they can hold.
+  tightest = Request { ..limited, top_off_every: 1 }.tightest_ceiling(safe)
+    else panic("a change of a liter or more settles")
+  with_tool(() => {
+    for ceiling in [limited.ceiling, tightest, max(tightest - 1, 0)] {
+      request = Request { ..limited, ceiling }
+      outcome = run_command(request.command_line())
+      topped_off = run_command("{request.command_line()} --top-off-every 1")
+      is_offered = outcome.stdout.contains("So would topping off every day.")
+      expect is_offered == (outcome.exit_code == 1 and topped_off.exit_code == 0)
+      expect is_offered == outcome.stdout.contains(" would give one.\n  So would ")
+    }
+  })
+}
+
 test "just the concentrations above the ceiling are marked" (sample: Sample, extras: Extras)
     with scenarios {
   request = extras.request(sample.routine())

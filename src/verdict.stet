@@ -8,8 +8,8 @@ import ./cycle {
 import ./figures { every_so_many, figure_below, level, plain, reaches_figure }
 import ./forecast { is_left_by, start_day, tank_after }
 import ./model {
-  Ratio, Unlimited, When, figure, holds_forever, holds_from, holds_in_the_end, is_over, is_peak,
-  last_digit, level_from, passes, settles_at, start_of, stays_near, tankful,
+  Ratio, Unlimited, When, figure, has_plan, holds_forever, holds_from, holds_in_the_end, is_over,
+  is_peak, last_digit, level_from, passes, settles_at, start_of, stays_near, tankful,
 }
 import ./plan { Obstacle, Plan, decides_one_cycle, is_enough, is_safe_start, overshoots_from }
 import ./routine { Amount, Count, Routine }
@@ -88,7 +88,9 @@ pub fn safe_verdict(
   }
 
   claim if plan is :impossible(_) {
-    reason(_, _, _) called and longest_interval(routine, ceiling, safe) called
+    reason(_, _, _) called
+      and longest_interval(routine, ceiling, safe) called
+      and other_schedules(routine, ceiling, safe) called
   }
 
   claim if chosen is some(liters) { outlook(_, _, _, liters) called }
@@ -101,10 +103,7 @@ pub fn safe_verdict(
     :impossible(shortfall) => {
       var lines: List<Text> = ["There's no plan with changes of up to {safe} L."]
       lines.push(reason(routine, ceiling, shortfall))
-      if longest_interval(routine, ceiling, safe) is some(days) {
-        lines.push("Changing {every_so_many(days)} would give one.")
-      }
-
+      lines.append(other_schedules(routine, ceiling, safe))
       lines.push(closing_line(routine, ceiling, chosen))
       lines.join("\n  ")
     }
@@ -192,6 +191,19 @@ fn reason(routine: Routine, ceiling: Amount, shortfall: Shortfall) -> Text {
     :needs_larger_changes => "The routine would need larger changes."
     :too_many_changes => "Catching up would take more than {max_catch_up_changes} changes."
   }
+}
+
+// Names the schedules that would give a plan, for a routine that has none.
+fn other_schedules(routine: Routine, ceiling: Amount, safe: Count) -> List<Text> {
+  require safe <= routine.largest_change()
+
+  claim if not has_plan(routine, ceiling, safe) {
+    result.has("So would topping off every day.")
+      == has_plan(Routine { ..routine, top_off_every: 1 }, ceiling, safe)
+  }
+
+  days = longest_interval(routine, ceiling, safe) else return []
+  ["Changing {every_so_many(days)} would give one."]
 }
 
 // Whether the replacement water is above the ceiling, or is what takes a tank of it over.
