@@ -348,7 +348,7 @@ fn Request.blame_for_water(self) -> List<Text> {
   []
 }
 
-// Says why there's no safe plan, and tries every shorter interval.
+// Says why there's no safe plan, and tries every shorter interval, and daily top-offs.
 fn Request.shortfall(self, sizes: [Int]) -> List<Text> {
   fresh = @full_at(@replacement)
   reason: Text = if @is_over(@peak(fresh)) {
@@ -359,13 +359,19 @@ fn Request.shortfall(self, sizes: [Int]) -> List<Text> {
     "Catching up would take more than 60 changes."
   }
 
+  var lines: List<Text> = [reason]
   for days in reverse 1..@days {
     if Request { ..self, days }.catch_up(sizes) is not none {
-      return [reason, "Changing {schedule(days)} would give one."]
+      lines.push("Changing {schedule(days)} would give one.")
+      break
     }
   }
 
-  [reason]
+  if Request { ..self, top_off_every: 1 }.catch_up(sizes) is not none {
+    lines.push("So would topping off every day.")
+  }
+
+  lines
 }
 
 fn Request.lasts_a_cycle(self) -> Bool { not @is_over(@peak(@full_at(@nitrate))) }

@@ -13,7 +13,10 @@ import ./model {
 }
 import ./plan { Obstacle, Plan, decides_one_cycle, is_enough, is_safe_start, overshoots_from }
 import ./routine { Amount, Count, Routine }
-import ./safe_plan { SafePlan, Shortfall, can_be_planned, longest_interval, max_catch_up_changes }
+import ./safe_plan {
+  SafePlan, Shortfall, can_be_planned, daily_changes_do_as_well, longest_interval,
+  max_catch_up_changes, safe_plan,
+}
 import ./tank { Tank }
 
 // `chosen` is a change that the keeper asked about.
@@ -202,8 +205,16 @@ fn other_schedules(routine: Routine, ceiling: Amount, safe: Count) -> List<Text>
       == has_plan(Routine { ..routine, top_off_every: 1 }, ceiling, safe)
   }
 
+  // Daily changes come with daily top-offs, so if no interval would do it, neither would those.
+  proof daily_changes_do_as_well(routine, ceiling, safe)
   days = longest_interval(routine, ceiling, safe) else return []
-  ["Changing {every_so_many(days)} would give one."]
+
+  var lines: List<Text> = ["Changing {every_so_many(days)} would give one."]
+  if safe_plan(Routine { ..routine, top_off_every: 1 }, ceiling, safe) is :plan(_, _) {
+    lines.push("So would topping off every day.")
+  }
+
+  lines
 }
 
 // Whether the replacement water is above the ceiling, or is what takes a tank of it over.

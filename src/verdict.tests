@@ -1,5 +1,4 @@
 import ./plan { smallest_change }
-import ./safe_plan { safe_plan }
 import ./samples { Sample, interval_after, usual }
 
 expect peak_day(usual, 40) == 7

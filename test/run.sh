@@ -84,3 +84,18 @@ expect_text '36525 36525    30.31         29.00'
 expect_exit 1 $tank --ceiling 40 --every 9223372036854775807 --top-off-every 1 --safe-change 30 \
   --by-cycle
 expect_text '    4 36893488147419103228 '
+
+# The largest tank and the longest cycle get each of the verdict's extra lines.
+longest="--volume $most --production 0 --evaporation 0.000001 --every 9223372036854775807 \
+  --top-off-every 9223372036854775806 --by-cycle"
+expect_exit 0 $longest --nitrate 0 --replacement 0 --ceiling 1
+expect_text 'every 9223372036854775806 days, counted from the last change,'
+expect_text 'Keep topping off every 9223372036854775806 days.'
+
+expect_exit 1 $longest --nitrate $most --replacement $most --ceiling 1
+expect_text 'also has too much: a tank of it reaches 85070591730234615847396907784232.51 mg/L'
+
+expect_exit 1 $longest --nitrate $most --replacement 0 --ceiling 0.00001 \
+  --safe-change 4611686018427 --change 1
+expect_text 'So would topping off every day.'
+expect_text '1 L goes over at first.'

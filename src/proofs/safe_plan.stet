@@ -188,6 +188,21 @@ proof fn splits_intervals(routine: Routine, ceiling: Amount, safe: Int, middle: 
   }
 }
 
+// If daily top-offs give a plan, so do daily changes.
+pub proof fn daily_changes_do_as_well(routine: Routine, ceiling: Amount, safe: Int) {
+  require fits(routine, safe)
+  claim if has_plan(Routine { ..routine, top_off_every: 1 }, ceiling, safe) {
+    has_plan(with_interval(routine, 1), ceiling, safe)
+  }
+
+  shorter_has_plan(
+    Routine { ..routine, top_off_every: 1 },
+    with_interval(routine, 1),
+    ceiling,
+    safe,
+  )
+}
+
 spec fn is_shortened(long: Routine, short: Routine) -> Bool {
   short.change_every <= long.change_every and short == with_interval(long, short.change_every)
 }
