@@ -9,11 +9,13 @@ pub proof fn no_day_is_tighter(routine: Routine, ceiling: Amount, day: Int) {
   interval = routine.top_off_every
   scheduled = last_scheduled_top_off(routine)
   day_before_multiple(days, interval)
+  peak = if day <= scheduled { scheduled } else { days }
 
   // Up to the last scheduled top-off, no evening has less water than that one. After it, the water
   // only falls.
-  peak = if day <= scheduled { scheduled } else { days }
   if day > scheduled { remainders_rise(days, interval, day) }
+
+  // The nitrate only rises.
   mul_monotonic(day, peak, routine.production.units * 1_000_000)
 }
 
@@ -45,6 +47,8 @@ proof fn peaks_on_a_peak_evening(routine: Routine, start: Ratio, first: Ratio, s
   has_water(routine, scheduled)
   prove every day in 1..=days { not level_from(routine, start, day).is_higher(highest) } by {
     later = if day <= scheduled { scheduled } else { days }
+
+    // After the last scheduled top-off, the water only falls.
     if day > scheduled { remainders_rise(days, routine.top_off_every, day) }
     less_water_is_no_lower(routine, start, day, later)
     no_higher_in_turn(level_from(routine, start, day), level_from(routine, start, later), highest)

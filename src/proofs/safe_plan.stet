@@ -228,6 +228,7 @@ proof fn shorter_has_more_room(long: Routine, short: Routine, ceiling: Amount) {
   require is_shortened(long, short)
   claim least_room(short, ceiling) >= least_room(long, ceiling)
 
+  // Cutting a cycle short changes none of the days that are left.
   prove every day in 0..=short.change_every {
     room_on(short, ceiling, day) == room_on(long, ceiling, day)
   }

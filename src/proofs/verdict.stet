@@ -37,10 +37,6 @@ proof fn gets_under(routine: Routine, initial: Ratio, ceiling: Amount, liters: I
   claim holds_in_the_end(routine, initial, ceiling, liters)
 
   parts = Unlimited { value: peak.bottom }
-  prove any first: Unlimited {
-    stays_near(routine, initial, liters, peak, parts.value, first.value)
-  }
-
   prove every first: Unlimited {
     if stays_near(routine, initial, liters, peak, parts.value, first.value) {
       holds_from(routine, initial, ceiling, liters, first.value)
@@ -80,10 +76,6 @@ proof fn under_all_cycle(routine: Routine, start: Ratio, ceiling: Amount, limit:
   claim level_from(routine, start, day).top
     <= ceiling.units * level_from(routine, start, day).bottom
 
-  evening = max(day, 1)
-  has_water(routine, evening)
-  no_higher_in_turn(level_from(routine, start, evening), limit, Ratio {
-    top: ceiling.units,
-    bottom: 1,
-  })
+  evening = level_from(routine, start, max(day, 1))
+  no_higher_in_turn(evening, limit, Ratio { top: ceiling.units, bottom: 1 })
 }
