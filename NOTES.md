@@ -16,7 +16,7 @@ None.
 10. With `--by-cycle`, no cycle is skipped, and each `After` is the concentration that the daily table's tank is left with on that day.
 11. A cycle's `Peak` is the highest that the daily table shows at the end of any of its days, even if a top-off has lowered it by the day of the change. So `--by-cycle` never hides a day that's over my ceiling.
 12. If I'm told that a change goes over "at first", there's a day after which it's never over again.
-13. If there's no plan, I'm told that daily top-offs would give one just when they would, with my other options as they are.
+13. If there's no plan within my `--safe-change`, I'm told that daily top-offs would give one just when they would, with my other options as they are.
 
 ## Other rules
 - The long-run peak is the exact number that the peaks approach, rounded up. If they fall toward exactly 19, it's quoted as 19.00, though the table shows 19.01 for good.

@@ -48,7 +48,11 @@ Measurements may have up to six decimal places. The exit code is 0 if some chang
 ## The schedule
 The tank is full today, and the routine's first change is one cycle after it starts, which is now unless there's a catch-up. Nitrate builds up and water evaporates all day, so each row shows the end of a day, and then what any top-off or change leaves. Each concentration above the ceiling is marked `OVER`.
 
-You always top off with pure water just before a change. `--top-off-every` adds top-offs in between, counted from the last change. A cycle can then peak before one of those, and not on the day of the change.
+You always top off with pure water just before a change. `--top-off-every` adds top-offs in between, counted from the last change. A cycle can then peak before one of those, and not on the day of the change. If you need no changes, you still have to top off what evaporates, and the verdict says how often.
+
+The advice is for the schedule that you give, with no margin. A late change or another top-off interval, even a shorter one, can take the tank over. So run the program again for any new schedule.
+
+A change that "goes over at first" settles below the ceiling, so there's a day after which it's never over again. That day may be many cycles away.
 
 ## One row for each cycle
 `--by-cycle` shortens a long forecast. For the tank above, with `--change 10 --cycles 6` and no `--top-off-every`, the routine's table is:
@@ -89,7 +93,7 @@ And the verdict is:
 
 The first change is today, on the full tank. Each later one ends the next day, after a top-off, whatever `--top-off-every` says. There are as few as possible, and none if today's tank needs none. All but the last are the safe change, and the last is the smallest that works. The routine starts from exactly what that leaves, and counts its changes and top-offs from that day.
 
-If there's no plan, the program says why, and names the longest shorter `--every` that would give one, if any would. Without `--safe-change`, it suggests the option when no change can do it but a plan could.
+If there's no plan, the program says why, and names the longest shorter `--every` that would give one, if any would. It also says if topping off every day would give one. Without `--safe-change`, it suggests the option when no change can do it but a plan could.
 
 ## What's proved and what's tested
 All arithmetic is exact. The rules below are proved for every tank that the program accepts, with or without `--by-cycle`. They're about the model in src/model.stet, which assumes that production and evaporation are the same each day, and that you keep to the schedule above.
@@ -99,6 +103,7 @@ The advice:
 - Without `--safe-change`, the recommended change fits in the tank, and holds the ceiling on every day of every cycle, forever.
 - Every smaller change, including one liter less, goes over the ceiling on some day.
 - You're told that no change can do it only when no whole-liter change holds the ceiling. The reason that's picked is true.
+- If the tank starts above the ceiling or goes over before the first change, a line about the replacement water is added just when that's to blame too, as NOTES.md defines it.
 - The verdict opens with that answer, or with the catch-up and then the answer.
 - Options that pass their checks get a table and a verdict, both about your tank and your ceiling. The exit code is then 0 just when there's a change or a plan to recommend, even if your own `--change` goes over.
 
@@ -108,6 +113,7 @@ Plans with `--safe-change`:
 - No safe catch-up, with changes of any sizes, works with fewer changes, or with as many and a smaller last one.
 - You're told that there's no plan only when there's none. The reason that's picked is true.
 - If a shorter `--every` would give a plan, the longest one is found. Whether some `--safe-change` would give a plan is decided correctly too.
+- If there's no plan, daily top-offs are offered just when they would give one.
 
 The tables:
 - The routine's table starts from the tank that the catch-up leaves, or else today's. It follows your `--change`, or else the recommended change, or else the largest that's allowed.
@@ -117,8 +123,9 @@ The tables:
 
 The peaks in the verdict:
 - "Holds the ceiling" or "goes over" is right for each change that's judged, starting from the same tank as the routine's table.
+- "Goes over at first" is said just when a change goes over and its exact long-run peak is below the ceiling. There's then a day after which it's never over again.
 - The long-run peak is the number that the cycles' peaks approach, rounded up. "Rises without limit" is said only when that's so.
-- A change goes over just when the first cycle or the long run is above the ceiling. So if only the first cycle is, "goes over" stands beside a long-run peak that's under the ceiling.
+- A change goes over just when the first cycle or the long run is above the ceiling.
 - The peak quoted for the first cycle, or for a tank of replacement water, is that cycle's highest concentration. The first cycle's comes with the first day whose figure is that high.
 
 It's also proved that the program's own code can't stop with an internal error, short of printing 2^63 rows. That doesn't cover the libraries, or running out of memory.
@@ -127,10 +134,10 @@ The proofs start once the options have been read, and stop at each row or senten
 - Reading the command line, and the messages for a bad option.
 - The liters and the concentration in a daily table's `Then` column, and its `OVER` after a top-off with no change.
 - The summary, the columns' names and widths, and the options that the verdict repeats, such as the ceiling and the days between changes.
-- The words that give a reason, the remedy that follows it, and the lines that name a shorter interval or suggest `--safe-change`.
+- The words that give a reason or blame the water, the remedy, and the lines that name a shorter interval, suggest `--safe-change` or say to keep topping off.
 - The rest of the wording, which changes besides your `--change` are judged under the advice, and how the lines are put together and printed.
 - That `--by-cycle` leaves everything but the routine's table the same, word for word.
 
-The tests run the whole command on drawn options, and compare its exit code and every byte of its output with a plain version in src/reference.tests, which walks through each day in exact arithmetic. They draw small tanks with round numbers, tanks of any size, and ceilings within a millionth of where the advice changes, with and without `--safe-change` and `--by-cycle`. Their cycles are at most 13 days long, and test/run.sh tries longer ones, and a catch-up of 60 changes in the largest tank. Another test compares the output with `--by-cycle` and without it, and others compare the forecast and the advice with a simulation in floats.
+The tests run the whole command on drawn options, and compare its exit code and every byte of its output with a plain version in src/reference.tests, which walks through each day in exact arithmetic. They draw small tanks with round numbers, tanks of any size, and ceilings within a millionth of where the advice changes, with and without `--safe-change` and `--by-cycle`. Their cycles are at most 13 days long, and test/run.sh tries longer ones, and a catch-up of 60 changes in the largest tank. Another test compares the output with `--by-cycle` and without it, and others compare the forecast and the advice with a simulation in floats. Some take the words as a keeper would: they top off only as the summary or the verdict says, or run the command again with daily top-offs.
 
 Exact fractions grow with each change, so a very long forecast slows down. A century of weekly changes prints in under a second, and a century of daily ones in about seven. With `--by-cycle` it's a little quicker, and a cycle's length makes almost no difference.

@@ -1,4 +1,5 @@
 # Reviews
+The owner has since answered questions 1 to 11 below. The output changed for 3, 5, 8, 9 and 10, README.md warns of 6 and 7, and the rest stay as they are.
 
 ## 2027-01-06, at 546384f
 No bug was found.
