@@ -835,6 +835,159 @@ test "daily top-offs are offered whatever stands in the way" with scenarios {
   })
 }
 
+test "a tank that needs its last part of a liter changed is told so" with scenarios {
+  options = "--volume 100.5 --evaporation 0 --replacement 33.03 --cycles 2 --by-cycle"
+  printed = """
+    Tank:     100.5 L at 20 mg/L, with a ceiling of 40 mg/L
+    Each day: 100 mg of nitrate is made, and 0 L evaporates
+    Changes:  every 7 days, with water at 33.03 mg/L
+    Top-offs: just before each change
+
+    Forecast with 100 L changes, in mg/L for each cycle:
+    Cycle   Day     Peak         After
+        1     7    26.97         33.00
+        2    14    39.97         33.07
+
+    No water change can keep nitrate at or below 40 mg/L.
+      It would take a change of over 100 L, and the tank doesn't hold another whole liter.
+      Changing all 100.5 L would do it.
+      The forecast shows the largest change, and isn't advice.
+    """
+  with_tool(() => expect_output(options, 1, printed))
+}
+
+test "peaks that fall toward the ceiling itself don't go over just at first" with scenarios {
+  options = "--nitrate 50 --evaporation 0 --change 20 --cycles 2 --by-cycle"
+  printed = """
+    Tank:     100 L at 50 mg/L, with a ceiling of 40 mg/L
+    Each day: 100 mg of nitrate is made, and 0 L evaporates
+    Changes:  every 7 days, with water at 5 mg/L
+    Top-offs: just before each change
+
+    Forecast with 20 L changes, in mg/L for each cycle:
+    Cycle   Day     Peak         After
+        1     7    57.00 OVER    46.60 OVER
+        2    14    53.60 OVER    43.88 OVER
+
+    No water change can keep nitrate at or below 40 mg/L.
+      The tank starts at 50 mg/L, which is already above that.
+      Bring it down first, and run this again with the new reading.
+      Add --safe-change LITERS for a catch-up plan.
+      20 L goes over. In the long run, each cycle peaks at 40.00 mg/L.
+    """
+  with_tool(() => expect_output(options, 1, printed))
+}
+
+test "a tank may need both a lower start and more frequent changes" with scenarios {
+  options = "--nitrate 40 --production 1000 --replacement 40 --cycles 1 --by-cycle"
+  printed = """
+    Tank:     100 L at 40 mg/L, with a ceiling of 40 mg/L
+    Each day: 1000 mg of nitrate is made, and 1 L evaporates
+    Changes:  every 7 days, with water at 40 mg/L
+    Top-offs: just before each change
+
+    Forecast with 100 L changes, in mg/L for each cycle:
+    Cycle   Day     Peak         After
+        1     7   118.28 OVER    40.00
+
+    No water change can keep nitrate at or below 40 mg/L.
+      It reaches 118.28 mg/L on day 7, before any water is changed.
+      It takes both a lower start and more frequent changes.
+      The forecast shows the largest change, and isn't advice.
+    """
+  with_tool(() => expect_output(options, 1, printed))
+}
+
+test "a tank that makes too much for its ceiling is told about its water too" with scenarios {
+  options = "--nitrate 0 --every 1 --ceiling 1 --cycles 2"
+  printed = """
+    Tank:     100 L at 0 mg/L, with a ceiling of 1 mg/L
+    Each day: 100 mg of nitrate is made, and 1 L evaporates
+    Changes:  every day, with water at 5 mg/L
+    Top-offs: just before each change
+
+    Forecast with 100 L changes, at the end of each day:
+      Day   Water L  Nitrate mg     mg/L       Then
+        1     99.00      100.00     1.02 OVER  top off 1 L, change 100 L -> 5.00 OVER
+        2     99.00      600.00     6.07 OVER  top off 1 L, change 100 L -> 5.00 OVER
+
+    No water change can keep nitrate at or below 1 mg/L.
+      It reaches 1.02 mg/L on day 1, before any water is changed.
+      Even a tank with no nitrate goes over in one day, so it makes too much for this ceiling.
+      The replacement water also has too much: a tank of it reaches 6.07 mg/L in one cycle.
+      The forecast shows the largest change, and isn't advice.
+    """
+  with_tool(() => expect_output(options, 1, printed))
+}
+
+test "daily top-offs with no changes are shown, and the keeper is told to keep them up"
+    with scenarios {
+  options = "--production 0 --every 3 --top-off-every 1 --cycles 1"
+  printed = """
+    Tank:     100 L at 20 mg/L, with a ceiling of 40 mg/L
+    Each day: 0 mg of nitrate is made, and 1 L evaporates
+    Changes:  every 3 days, with water at 5 mg/L
+    Top-offs: every day, and just before each change
+
+    Forecast with no water changes, at the end of each day:
+      Day   Water L  Nitrate mg     mg/L       Then
+        1     99.00     2000.00    20.21       top off 1 L -> 20.00
+        2     99.00     2000.00    20.21       top off 1 L -> 20.00
+        3     99.00     2000.00    20.21       top off 1 L -> 20.00
+
+    No water change is needed to keep nitrate at or below 40 mg/L.
+      Keep topping off every day.
+      0 L holds the ceiling. In the long run, each cycle peaks at 20.21 mg/L.
+    """
+  with_tool(() => expect_output(options, 0, printed))
+}
+
+test "water that goes over in a cycle can be mended by either schedule" with scenarios {
+  options = "--replacement 31 --safe-change 100 --cycles 2 --by-cycle"
+  printed = """
+    Tank:     100 L at 20 mg/L, with a ceiling of 40 mg/L
+    Each day: 100 mg of nitrate is made, and 1 L evaporates
+    Changes:  every 7 days, with water at 31 mg/L
+    Top-offs: just before each change
+    Safe:     up to 100 L in one change
+
+    Forecast with 100 L changes, in mg/L for each cycle:
+    Cycle   Day     Peak         After
+        1     7    29.04         31.00
+        2    14    40.87 OVER    31.00
+
+    There's no plan with changes of up to 100 L.
+      Even a tank of replacement water reaches 40.87 mg/L in one cycle.
+      Changing every 6 days would give one.
+      So would topping off every day.
+      The forecast shows the largest change, and isn't advice.
+    """
+  with_tool(() => expect_output(options, 1, printed))
+}
+
+test "a tank that goes over before a top-off is told that day, and each remedy" with scenarios {
+  options =
+    "--evaporation 10 --every 3 --ceiling 26 --top-off-every 2 --change 20 --cycles 2 --by-cycle"
+  printed = """
+    Tank:     100 L at 20 mg/L, with a ceiling of 26 mg/L
+    Each day: 100 mg of nitrate is made, and 10 L evaporates
+    Changes:  every 3 days, with water at 5 mg/L
+    Top-offs: every 2 days, counted from the last change, and just before each change
+
+    Forecast with 20 L changes, in mg/L for each cycle:
+    Cycle   Day     Peak         After
+        1     3    27.50 OVER    19.40
+        2     6    26.75 OVER    18.92
+
+    No water change can keep nitrate at or below 26 mg/L.
+      It reaches 27.50 mg/L on day 2, before any water is changed.
+      Bring it down first, or try changing or topping off more often.
+      Add --safe-change LITERS for a catch-up plan.
+      20 L goes over at first. In the long run, each cycle peaks at 23.75 mg/L.
+    """
+  with_tool(() => expect_output(options, 1, printed))
+}
+
 table BadOption   | options: Str                      | message: Str {
   empty_tank      | "--volume 0"                      | "--volume: has to be more than 0"
   negative        | "--production -1"                 | "--production: can't be negative"
