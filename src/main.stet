@@ -8,111 +8,13 @@ import ./forecast {
   is_evening_number, start_day, tank_after,
 }
 import ./model { fits, has_plan, holds_forever, is_gentle }
+import ./options { Options, Question }
 import ./plan { Plan, smallest_change }
 import ./report
-import ./routine { Amount, Count, Routine, Volume, runs_dry }
+import ./routine { Amount, Count, Routine }
 import ./safe_plan { safe_plan }
 import ./tank { Tank }
 import ./verdict { safe_verdict, verdict }
-
-type Liters = Int where it >= 0, "can't be negative"
-
-// Forecasts aquarium nitrate, and finds the smallest water change that keeps it under a ceiling.
-data Options {
-  volume: Volume,  // water in the full tank
-  nitrate: Amount,  // nitrate in the full tank today (1 mg/L is 1 ppm)
-  production: Amount,  // nitrate made each day (the daily rise in mg/L times the volume)
-  evaporation: Amount,  // water lost each day
-  replacement: Amount,  // nitrate in the replacement water
-  every: Count,  // days between changes
-  ceiling: Amount,  // the most nitrate that you'll allow
-  top_off_every: Count?,  // days between top-offs (default: only just before each change)
-  change: Liters?,  // forecast with this many whole liters (default: the smallest that works)
-  safe_change: Count?,  // the most whole liters in one change (plans a catch-up, if one is needed)
-  cycles: Count = 4,  // how many cycles to forecast
-  by_cycle: Bool,  // forecast with one row for each cycle, in place of each day
-}
-
-Options is cli.Cli {
-  volume as "--volume LITERS",
-  nitrate as "--nitrate MG/L",
-  production as "--production MG",
-  evaporation as "--evaporation LITERS",
-  replacement as "--replacement MG/L",
-  every as "--every DAYS",
-  ceiling as "--ceiling MG/L",
-  top_off_every as "--top-off-every DAYS",
-  change as "--change LITERS",
-  safe_change as "--safe-change LITERS",
-  cycles as "--cycles N"
-}
-
-spec fn Options.describes(self, routine: Routine) -> Bool {
-  routine.volume == @volume
-    and routine.nitrate == @nitrate
-    and routine.production == @production
-    and routine.evaporation == @evaporation
-    and routine.replacement == @replacement
-    and routine.change_every == @every
-    and routine.top_off_every
-      == if @top_off_every is some(days) and days < @every { days } else { @every }
-}
-
-fn Options.routine(self) -> Routine {
-  // The advice is about the tank that the keeper described, and only a dry tank is refused.
-  claim succeeds == (@evaporation.units * min(@top_off_every else @every, @every) < @volume.units)
-  claim if succeeds { @describes(result) }
-
-  // Every change comes with a top-off, so they're never further apart than the changes are.
-  top_off_every = min(@top_off_every else @every, @every)
-  if runs_dry(@volume, @evaporation, top_off_every) {
-    fail cli.invalid(
-      "nitrate",
-      "the tank would run dry before it's topped off, so lower --top-off-every or check --evaporation",
-    )
-  }
-
-  Routine {
-    volume: @volume,
-    nitrate: @nitrate,
-    production: @production,
-    evaporation: @evaporation,
-    replacement: @replacement,
-    change_every: @every,
-    top_off_every,
-  }
-}
-
-// Returns the most that one change may take, if the keeper gave a limit.
-fn Options.change_limit(self, routine: Routine) -> Count? {
-  claim succeeds
-    == (@safe_change is not some(limit) or fits(routine, limit) and (@change else 0) <= limit)
-  claim if succeeds { result == @safe_change }
-
-  liters = try @safe_change
-  if liters > routine.largest_change() {
-    fail cli.invalid("nitrate", "--safe-change is more than the tank holds")
-  }
-
-  if liters < (@change else 0) {
-    fail cli.invalid("nitrate", "--safe-change is less than --change")
-  }
-
-  liters
-}
-
-// Returns the change that the keeper asked to see, if any.
-fn Options.chosen_change(self, routine: Routine) -> Size? {
-  claim succeeds == fits(routine, @change else 0)
-  claim if succeeds { result == @change }
-
-  liters = try @change
-  if liters > routine.largest_change() {
-    fail cli.invalid("nitrate", "--change is more than the tank holds")
-  }
-
-  liters
-}
 
 // The table follows the change that was asked about, or else the advice, or else the largest.
 spec fn is_change_to_show(shown: Int, routine: Routine, plan: Plan, chosen: Int?) -> Bool {
@@ -398,14 +300,12 @@ fn main() -> u8 {
   claim every advise_safely(_, _, _, _, _, _) returned code { result == code }
 
   options = cli.read<Options>("nitrate") catch e { return cli.report(e) }
-  routine = options.routine() catch e { return cli.report(e) }
-  safe = options.change_limit(routine) catch e { return cli.report(e) }
-  chosen = options.chosen_change(routine) catch e { return cli.report(e) }
+  question = options.question() catch e { return cli.report(e) }
 
-  Console.print("{report.summary(routine, options.ceiling, safe)}\n")
+  Question { routine, ceiling, safe, chosen, cycles, by_cycle } = question
+  Console.print("{report.summary(routine, ceiling, safe)}\n")
   match safe {
-    none => advise(routine, options.ceiling, chosen, options.cycles, options.by_cycle)
-    some(liters) =>
-      advise_safely(routine, options.ceiling, liters, chosen, options.cycles, options.by_cycle)
+    none => advise(routine, ceiling, chosen, cycles, by_cycle)
+    some(liters) => advise_safely(routine, ceiling, liters, chosen, cycles, by_cycle)
   }
 }
