@@ -3,32 +3,33 @@
 must only panic explicitly
 
 import cli
+import ./answer { Answer, find_answer }
 import ./forecast {
   Forecast, catch_up_day, is_catch_up_day, is_change_number, is_cycle_number, is_left_by,
   is_evening_number, start_day, tank_after,
 }
 import ./model { fits, has_plan, holds_forever, is_gentle }
 import ./options { Options, Question }
-import ./plan { Plan, smallest_change }
 import ./report
 import ./routine { Amount, Count, Routine }
-import ./safe_plan { safe_plan }
 import ./tank { Tank }
-import ./verdict { safe_verdict, verdict }
+import ./verdict { verdict }
 
-// The table follows the change that was asked about, or else the advice, or else the largest.
-spec fn is_change_to_show(shown: Int, routine: Routine, plan: Plan, chosen: Int?) -> Bool {
-  if chosen is some(liters) { return shown == liters }
-  if plan is :change(liters) { return shown == liters }
-  fits(routine, shown) and not fits(routine, shown + 1)
+// The table follows the change that was asked about, or else the advice, or else the largest
+// that's allowed.
+spec fn is_change_to_show(shown: Int, question: Question, answer: Answer) -> Bool {
+  if question.chosen is some(liters) { return shown == liters }
+  if answer is :plan(_, liters) { return shown == liters }
+  if question.safe is some(liters) { return shown == liters }
+  fits(question.routine, shown) and not fits(question.routine, shown + 1)
 }
 
-fn change_to_show(routine: Routine, plan: Plan, chosen: Size?) -> Size {
-  claim is_change_to_show(result, routine, plan, chosen)
+fn change_to_show(question: Question, answer: Answer) -> Size {
+  claim is_change_to_show(result, question, answer)
 
-  chosen else match plan {
-    :change(liters) => liters
-    :impossible(_) => routine.largest_change()
+  question.chosen else match answer {
+    :plan(_, liters) => liters
+    :obstacle(_) | :shortfall(_, _) => question.safe else question.routine.largest_change()
   }
 }
 
@@ -159,153 +160,82 @@ fn print_cycles(
   }
 }
 
-// Prints the forecast and the verdict for a keeper who gave no safe change, and returns the exit
-// code.
-fn advise(routine: Routine, ceiling: Amount, chosen: Size?, cycles: Count, by_cycle: Bool) -> u8 {
-  require (chosen else 0) <= routine.largest_change()
-
-  // The plan, the table and the verdict are all about this tank and this ceiling.
-  claim before smallest_change(tank, limit) { tank == routine and limit == ceiling }
-  claim before print_forecast(tank, start, days_before, liters, count, limit, is_by_cycle) {
-    last smallest_change(tank, limit) returned advice
-      and start == Tank.today(tank)
-      and days_before == 0
-      and count == cycles
-      and is_by_cycle == by_cycle
-      and is_change_to_show(liters, tank, advice, chosen)
+// Prints any catch-up, the routine's table and the verdict, and returns the exit code.
+fn advise(question: Question) -> u8 {
+  // The answer, the tables and the verdict are all about this question.
+  claim before find_answer(routine, ceiling, safe) {
+    routine == question.routine and ceiling == question.ceiling and safe == question.safe
   }
 
-  claim before verdict(tank, limit, advice, asked) {
-    last smallest_change(tank, limit) returned advice and asked == chosen
+  claim before print_catch_up(routine, catch_up, ceiling) {
+    last find_answer(routine, ceiling) returned answer and catch_up == answer.catch_up()
   }
 
-  // There's a plan, a table and a verdict, and the exit code follows the plan.
-  claim smallest_change(_, _) called
+  claim before print_forecast(routine, start, days_before, liters, cycles, ceiling, by_cycle) {
+    last find_answer(routine, ceiling) returned answer
+      and print_catch_up called
+      and is_left_by(start, routine, answer.catch_up())
+      and days_before == max(answer.catch_up().size - 1, 0)
+      and is_change_to_show(liters, question, answer)
+      and cycles == question.cycles
+      and by_cycle == question.by_cycle
+  }
+
+  claim before verdict(routine, ceiling, answer, chosen) {
+    last find_answer(routine, ceiling) returned answer and chosen == question.chosen
+  }
+
+  // There's an answer, a table and a verdict, and the exit code follows the answer.
+  claim find_answer called and print_forecast called and verdict(_, _, _, _) called
   claim after verdict(_, _, _, _) returned text { Console.print("\n{text}") called }
-  claim after smallest_change(_, _) returned _ {
-    print_forecast called and verdict(_, _, _, _) called
+  claim every find_answer(_, _, _) returned answer {
+    result == if answer is :plan(_, _) { 0 } else { 1 }
   }
 
-  claim every smallest_change(_, _) returned advice {
-    result == if advice is :change(_) { 0 } else { 1 }
+  claim if question.safe is some(safe) {
+    result == if has_plan(question.routine, question.ceiling, safe) { 0 } else { 1 }
   }
 
   // Unless the keeper asks to see another change, a run that exits with 0 shows one that holds.
-  claim before print_forecast(tank, start, _, liters, _, limit, _) {
-    chosen is not none
-      or holds_forever(tank, start.amount(), limit, liters)
-      or last smallest_change returned :impossible(_)
+  claim before print_forecast(routine, start, _, liters, _, ceiling, _) {
+    question.chosen is not none
+      or holds_forever(routine, start.amount(), ceiling, liters)
+      or last find_answer returned :obstacle(_) | :shortfall(_, _)
   }
-
-  plan = smallest_change(routine, ceiling)
-  shown = change_to_show(routine, plan, chosen)
-  print_forecast(routine, Tank.today(routine), 0, shown, cycles, ceiling, by_cycle)
-  Console.print("\n{verdict(routine, ceiling, plan, chosen)}")
-  if plan is :change(_) { 0 } else { 1 }
-}
-
-// Does the same for a keeper who gave one, and prints any catch-up first.
-fn advise_safely(
-  routine: Routine,
-  ceiling: Amount,
-  safe: Count,
-  chosen: Size?,
-  cycles: Count,
-  by_cycle: Bool,
-) -> u8 {
-  require (chosen else 0) <= safe <= routine.largest_change()
-
-  // The plan, the tables and the verdict are all about this tank, ceiling and safe change.
-  claim before print_catch_up(tank, changes, limit) {
-    last safe_plan(routine, ceiling, safe) returned :plan(planned, _)
-      and tank == routine
-      and limit == ceiling
-      and changes == planned
-  }
-
-  claim before print_forecast(tank, start, days_before, liters, count, limit, is_by_cycle) {
-    last safe_plan(routine, ceiling, safe) returned advice
-      and tank == routine
-      and limit == ceiling
-      and count == cycles
-      and is_by_cycle == by_cycle
-      and match advice {
-        :plan(changes, least) => print_catch_up called
-          and is_left_by(start, tank, changes)
-          and days_before == max(changes.size - 1, 0)
-          and liters == (chosen else least)
-        :impossible(_) =>
-          is_left_by(start, tank, []) and days_before == 0 and liters == (chosen else safe)
-      }
-  }
-
-  claim before safe_verdict(tank, limit, most, advice, asked) {
-    last safe_plan(routine, ceiling, safe) returned advice
-      and tank == routine
-      and limit == ceiling
-      and most == safe
-      and asked == chosen
-  }
-
-  // There's a table and a verdict, and the exit code is 0 just when a plan exists.
-  claim print_forecast called and safe_verdict called
-  claim after safe_verdict(_, _, _, _, _) returned text { Console.print("\n{text}") called }
-  claim result == if has_plan(routine, ceiling, safe) { 0 } else { 1 }
 
   // No table shows a change that's larger than the safe one.
-  claim before print_catch_up(_, changes, _) { is_gentle(changes, safe) }
-  claim before print_forecast(_, _, _, liters, _, _, _) { liters <= safe }
-
-  plan = safe_plan(routine, ceiling, safe)
-  match plan {
-    :plan(catch_up, liters) => {
-      print_catch_up(routine, catch_up, ceiling)
-      start = tank_after(routine, catch_up)
-      shown = chosen else liters
-      print_forecast(routine, start, start_day(catch_up), shown, cycles, ceiling, by_cycle)
-    }
-    :impossible(_) =>
-      print_forecast(routine, Tank.today(routine), 0, chosen else safe, cycles, ceiling, by_cycle)
+  claim before print_catch_up(_, catch_up, _) {
+    if question.safe is some(safe) { is_gentle(catch_up, safe) }
   }
 
-  Console.print("\n{safe_verdict(routine, ceiling, safe, plan, chosen)}")
-  if plan is :plan(_, _) { 0 } else { 1 }
+  claim before print_forecast(_, _, _, liters, _, _, _) {
+    if question.safe is some(safe) { liters <= safe }
+  }
+
+  Question { routine, ceiling, safe, chosen, cycles, by_cycle } = question
+  answer = find_answer(routine, ceiling, safe)
+  catch_up = answer.catch_up()
+  print_catch_up(routine, catch_up, ceiling)
+  start = tank_after(routine, catch_up)
+  shown = change_to_show(question, answer)
+  print_forecast(routine, start, start_day(catch_up), shown, cycles, ceiling, by_cycle)
+  Console.print("\n{verdict(routine, ceiling, answer, chosen)}")
+  if answer is :plan(_, _) { 0 } else { 1 }
 }
 
 fn main() -> u8 {
-  // The advice is about the tank and the ceiling in the options.
-  claim before advise(tank, ceiling, asked, cycles, by_cycle) {
-    last cli.read<Options>(_, _, _, _, _) returned given
-      and given.describes(tank)
-      and ceiling == given.ceiling
-      and given.safe_change is none
-      and asked == given.change
-      and cycles == given.cycles
-      and by_cycle == given.by_cycle
-  }
-
-  claim before advise_safely(tank, ceiling, most, asked, cycles, by_cycle) {
-    last cli.read<Options>(_, _, _, _, _) returned given
-      and given.describes(tank)
-      and ceiling == given.ceiling
-      and given.safe_change == most
-      and asked == given.change
-      and cycles == given.cycles
-      and by_cycle == given.by_cycle
+  // The advice is about the question in the options.
+  claim before advise(question) {
+    last cli.read<Options>(_, _, _, _, _) returned given and given.asks(question)
   }
 
   // Options that pass their checks get advice, which decides the exit code.
-  claim after Options.chosen_change(_, _) returned _ { advise called or advise_safely called }
-  claim every advise(_, _, _, _, _) returned code { result == code }
-  claim every advise_safely(_, _, _, _, _, _) returned code { result == code }
+  claim after Options.question(_) returned _ { advise called }
+  claim every advise(_) returned code { result == code }
 
   options = cli.read<Options>("nitrate") catch e { return cli.report(e) }
   question = options.question() catch e { return cli.report(e) }
 
-  Question { routine, ceiling, safe, chosen, cycles, by_cycle } = question
-  Console.print("{report.summary(routine, ceiling, safe)}\n")
-  match safe {
-    none => advise(routine, ceiling, chosen, cycles, by_cycle)
-    some(liters) => advise_safely(routine, ceiling, liters, chosen, cycles, by_cycle)
-  }
+  Console.print("{report.summary(question.routine, question.ceiling, question.safe)}\n")
+  advise(question)
 }

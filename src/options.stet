@@ -54,7 +54,7 @@ pub spec fn Options.asks(self, question: Question) -> Bool {
     and question.by_cycle == @by_cycle
 }
 
-pub spec fn Options.describes(self, routine: Routine) -> Bool {
+spec fn Options.describes(self, routine: Routine) -> Bool {
   routine.volume == @volume
     and routine.nitrate == @nitrate
     and routine.production == @production

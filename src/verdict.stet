@@ -1,6 +1,7 @@
 // Tells the keeper what to change, or why no change will do.
 part proofs/verdict
 
+import ./answer { Answer }
 import ./cycle {
   first_day_above, first_level, has_water, is_above_by, no_higher_in_turn, peak_decides,
   long_run_peak, peak_from,
@@ -11,41 +12,72 @@ import ./model {
   Ratio, Unlimited, When, figure, has_plan, holds_forever, holds_from, holds_in_the_end, is_over,
   is_peak, last_digit, level_from, passes, settles_at, start_of, stays_near, tankful,
 }
-import ./plan { Obstacle, Plan, decides_one_cycle, is_enough, is_safe_start, overshoots_from }
+import ./plan { Obstacle, decides_one_cycle, is_enough, is_safe_start, overshoots_from }
 import ./routine { Amount, Count, Routine }
 import ./safe_plan {
-  SafePlan, Shortfall, can_be_planned, daily_changes_do_as_well, longest_interval,
-  max_catch_up_changes, safe_plan,
+  Shortfall, can_be_planned, daily_changes_do_as_well, longest_interval, max_catch_up_changes,
+  safe_plan,
 }
 import ./tank { Tank }
 
 // `chosen` is a change that the keeper asked about.
-pub fn verdict(routine: Routine, ceiling: Amount, plan: Plan, chosen: Size?) -> Text {
+pub fn verdict(routine: Routine, ceiling: Amount, answer: Answer, chosen: Size?) -> Text {
   require (chosen else 0) <= routine.largest_change()
-  require if plan is :change(liters) { liters <= routine.largest_change() }
+  require answer.catch_up().all(liters => liters <= routine.largest_change())
+  require if answer is :plan(_, liters) { liters <= routine.largest_change() }
+  require if answer is :shortfall(safe, _) { safe <= routine.largest_change() }
 
-  claim match plan {
-    :change(0) => result.starts_with("No water change is needed ")
-    :change(liters) => result.starts_with("Change {liters} L ")
-    :impossible(_) => result.starts_with("No water change can ")
+  // It opens with the answer, or with the catch-up and then the answer.
+  claim match answer {
+    :plan(catch_up, liters) => result
+      == catch_up_advice(catch_up)
+        + advice(routine, tank_after(routine, catch_up), ceiling, liters, chosen)
+    :obstacle(_) => result.starts_with("No water change can ")
+    :shortfall(safe, _) => result.starts_with("There's no plan with changes of up to {safe} L.")
   }
 
-  // The reason is the plan's, and it and each judgment are about this tank and this ceiling.
-  claim before explanation(tank, limit, obstacle) {
-    tank == routine and limit == ceiling and plan == :impossible(obstacle)
+  claim if answer is :plan([], liters) {
+    if liters == 0 {
+      result.starts_with("No water change is needed ")
+    } else {
+      result.starts_with("Change {liters} L ")
+    }
   }
 
-  claim before outlook(tank, start, limit, _) {
-    tank == routine and start == Tank.today(routine) and limit == ceiling
+  // The reason is the answer's, and it's about this routine and this ceiling.
+  claim before explanation(its_routine, its_ceiling, obstacle) {
+    (its_routine, its_ceiling) == (routine, ceiling) and answer == :obstacle(obstacle)
   }
 
-  claim if plan is :impossible(_) { explanation(_, _, _) called }
-  claim if plan is :impossible(_) { can_be_planned(routine, ceiling) called }
+  claim before reason(its_routine, its_ceiling, shortfall) {
+    (its_routine, its_ceiling) == (routine, ceiling)
+      and answer is :shortfall(_, found)
+      and shortfall == found
+  }
+
+  claim if answer is :obstacle(_) {
+    explanation called and can_be_planned(routine, ceiling) called
+  }
+
+  claim if answer is :shortfall(safe, _) {
+    reason called
+      and longest_interval(routine, ceiling, safe) called
+      and other_schedules(routine, ceiling, safe) called
+  }
+
+  // The keeper's change is judged, and each judgment is about the tank that any catch-up leaves.
   claim if chosen is some(liters) { outlook(_, _, _, liters) called }
+  claim before outlook(its_routine, start, its_ceiling, _) {
+    (its_routine, its_ceiling) == (routine, ceiling)
+      and is_left_by(start, routine, answer.catch_up())
+  }
 
-  match plan {
-    :change(liters) => advice(routine, Tank.today(routine), ceiling, liters, chosen)
-    :impossible(obstacle) => {
+  match answer {
+    :plan(catch_up, liters) => {
+      start = tank_after(routine, catch_up)
+      "{catch_up_advice(catch_up)}{advice(routine, start, ceiling, liters, chosen)}"
+    }
+    :obstacle(obstacle) => {
       var lines: List<Text> = ["No water change can keep {goal(ceiling)}."]
       lines.append(explanation(routine, ceiling, obstacle))
       if can_be_planned(routine, ceiling) {
@@ -55,55 +87,7 @@ pub fn verdict(routine: Routine, ceiling: Amount, plan: Plan, chosen: Size?) -> 
       lines.push(closing_line(routine, ceiling, chosen))
       lines.join("\n  ")
     }
-  }
-}
-
-// The verdict for a keeper who gave a safe change.
-pub fn safe_verdict(
-  routine: Routine,
-  ceiling: Amount,
-  safe: Count,
-  plan: SafePlan,
-  chosen: Size?,
-) -> Text {
-  require (chosen else 0) <= safe <= routine.largest_change()
-  require if plan is :plan(catch_up, liters) {
-    liters <= safe and catch_up.all(change => change <= safe)
-  }
-
-  claim match plan {
-    :plan(catch_up, liters) => result
-      == catch_up_advice(catch_up)
-        + advice(routine, tank_after(routine, catch_up), ceiling, liters, chosen)
-    :impossible(_) => result.starts_with("There's no plan with changes of up to {safe} L.")
-  }
-
-  // The reason is the plan's, and each judgment is about the tank that the catch-up leaves.
-  claim before reason(tank, limit, shortfall) {
-    tank == routine and limit == ceiling and plan == :impossible(shortfall)
-  }
-
-  claim before outlook(tank, start, limit, _) {
-    tank == routine and limit == ceiling and match plan {
-      :plan(catch_up, _) => is_left_by(start, routine, catch_up)
-      :impossible(_) => is_left_by(start, routine, [])
-    }
-  }
-
-  claim if plan is :impossible(_) {
-    reason(_, _, _) called
-      and longest_interval(routine, ceiling, safe) called
-      and other_schedules(routine, ceiling, safe) called
-  }
-
-  claim if chosen is some(liters) { outlook(_, _, _, liters) called }
-
-  match plan {
-    :plan(catch_up, liters) => {
-      start = tank_after(routine, catch_up)
-      "{catch_up_advice(catch_up)}{advice(routine, start, ceiling, liters, chosen)}"
-    }
-    :impossible(shortfall) => {
+    :shortfall(safe, shortfall) => {
       var lines: List<Text> = ["There's no plan with changes of up to {safe} L."]
       lines.push(reason(routine, ceiling, shortfall))
       lines.append(other_schedules(routine, ceiling, safe))

@@ -1,3 +1,4 @@
+import ./answer { find_answer }
 import ./plan { smallest_change }
 import ./samples { Sample, interval_after, usual }
 
@@ -21,11 +22,11 @@ expect peak_day(Routine { ..usual, production: 0, evaporation: 0 }, 40) == 1
 expect peak_day(Routine { ..usual, production: 0, change_every: Int.max_value() }, 40) == 7
 
 test "any routine gets a verdict whose peaks agree with it" (routine: Routine, ceiling: Amount) {
-  plan = smallest_change(routine, ceiling)
-  text = verdict(routine, ceiling, plan, none)
-  expect text.starts_with("No water change can") == (plan is :impossible(_))
+  answer = find_answer(routine, ceiling, none)
+  text = verdict(routine, ceiling, answer, none)
+  expect text.starts_with("No water change can") == (answer is not :plan(_, _))
 
-  :change(liters) = plan else return
+  :plan(_, liters) = answer else return
   settled = long_run_peak(routine, Tank.today(routine), liters)
     else panic("nitrate that's held has a limit")
   expect not settled.is_above(ceiling.units)
@@ -69,22 +70,22 @@ test "a keeper never has to follow a remedy to learn that the water is bad" (
 ) {
   routine = sample.routine()
   ceiling = Amount(headroom % 20)
-  plan = smallest_change(routine, ceiling)
-  if plan is :change(_) { return }
+  answer = find_answer(routine, ceiling, none)
+  if answer is :plan(_, _) { return }
 
   // Cleaner water would make the difference, or a change would take a tank at the ceiling over it.
   needs_cleaner_water = can_be_planned(Routine { ..routine, replacement: 0 }, ceiling)
     and smallest_change(Routine { ..routine, nitrate: 0 }, ceiling)
       == :impossible(:replacement_too_high)
   if needs_cleaner_water or routine.replacement > ceiling {
-    expect verdict(routine, ceiling, plan, none).contains("The replacement water")
+    expect verdict(routine, ceiling, answer, none).contains("The replacement water")
   }
 }
 
 const high = Routine { ..usual, nitrate: 80 }
 
 test "a catch-up comes first, and each change is judged on the tank that it leaves" {
-  expect safe_verdict(high, 40, 30, :plan([30, 30, 30, 10], 22), 25).lines() == [
+  expect verdict(high, 40, :plan([30, 30, 30, 10], 22), 25).lines() == [
     "Catch up first: change 30 L a day from today, ending with 10 L on day 3.",
     "Then, counting from day 3:",
     "Change 22 L every 7 days. That's the least that keeps nitrate at or below 40 mg/L.",
@@ -95,21 +96,17 @@ test "a catch-up comes first, and each change is judged on the tank that it leav
 }
 
 expect catch_up_advice([8]) == "Catch up first: change 8 L today.\nThen, counting from day 0:\n"
-expect safe_verdict(usual, 40, 30, :plan([], 22), none) == verdict(usual, 40, :change(22), none)
+
+expect verdict(usual, 40, find_answer(usual, 40, 30), none)
+  == verdict(usual, 40, find_answer(usual, 40, none), none)
 
 test "with no plan, the keeper's own change is judged on today's tank" {
-  expect safe_verdict(
-    Routine { ..high, nitrate: 1_000_000_000 },
-    40,
-    22,
-    :impossible(:too_many_changes),
-    22,
-  ).lines()
-    == [
-      "There's no plan with changes of up to 22 L.",
-      "  Catching up would take more than 60 changes.",
-      "  22 L goes over at first. In the long run, each cycle peaks at 39.59 mg/L.",
-    ]
+  routine = Routine { ..high, nitrate: 1_000_000_000 }
+  expect verdict(routine, 40, :shortfall(22, :too_many_changes), 22).lines() == [
+    "There's no plan with changes of up to 22 L.",
+    "  Catching up would take more than 60 changes.",
+    "  22 L goes over at first. In the long run, each cycle peaks at 39.59 mg/L.",
+  ]
 }
 
 test "a keeper who needs no changes stays under by doing just what the verdict says" (
@@ -119,14 +116,13 @@ test "a keeper who needs no changes stays under by doing just what the verdict s
   routine = Routine { ..sample.routine(), production: 0 }
   ceiling = Amount(headroom % 20)
   if smallest_change(routine, ceiling) is :change(0) {
-    expect_to_stay_under(verdict(routine, ceiling, :change(0), none), routine, [], ceiling)
+    expect_to_stay_under(verdict(routine, ceiling, :plan([], 0), none), routine, [], ceiling)
   }
 
   safe = Count.of(routine.largest_change()) else return
-  plan = safe_plan(routine, ceiling, safe)
-  if plan is :plan(catch_up, 0) {
-    text = safe_verdict(routine, ceiling, safe, plan, none)
-    expect_to_stay_under(text, routine, catch_up, ceiling)
+  answer = find_answer(routine, ceiling, safe)
+  if answer is :plan(catch_up, 0) {
+    expect_to_stay_under(verdict(routine, ceiling, answer, none), routine, catch_up, ceiling)
   }
 }
 
