@@ -1,7 +1,7 @@
 // These tests run the real main on a simulated machine.
 import server/scenarios { CommandResult, run_command }
 import ./reference { Request }
-import ./routine { Measure }
+import ./routine { Measure, Routine }
 import ./samples { Sample }
 
 const usual_tank = "--volume 100 --nitrate 20 --production 100 --evaporation 1 --replacement 5"
