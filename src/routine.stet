@@ -33,6 +33,8 @@ pub fn Routine.shortened(self, days: Count) -> Routine {
   Routine { ..self, change_every: days, top_off_every: min(@top_off_every, days) }
 }
 
+pub fn Routine.with_daily_top_offs(self) -> Routine { Routine { ..self, top_off_every: 1 } }
+
 // Returns true if all the water would be gone after this many days without a top-off.
 pub fn runs_dry(volume: Volume, evaporation: Amount, days: Count) -> Bool {
   i128(evaporation.units) * days >= volume.units
