@@ -1,5 +1,5 @@
 import ./forecast { Forecast }
-import ./samples { Sample, float_forecast, usual }
+import ./samples { Sample, float_forecast, unstocked, usual }
 
 // At the ceiling, the 93 L that are left hold 3,720 mg. That's 3,220 more than a tank of
 // replacement water, and a change has to remove 700 of it, which takes 21.7 L.
@@ -15,7 +15,6 @@ expect smallest_change(no_evaporation, 39.999999) == :change(21)
 expect smallest_change(Routine { ..usual, evaporation: 10, top_off_every: 3 }, 40) == :change(30)
 
 // With nothing made, a change isn't needed, and with this water it would do harm.
-const unstocked = Routine { ..usual, production: 0, replacement: 50 }
 expect smallest_change(unstocked, 40) == :change(0)
 
 expect is_enough(unstocked, Tank.today(unstocked), 40, 0)
@@ -58,9 +57,9 @@ test "one liter less can take years to fail" {
   expect not goes_over(pond, 40, 200, 200) and goes_over(pond, 40, 200, 600)
 }
 
-test "the plan matches a search that tries every change" (sample: Sample, headroom: u8) {
+test "the plan matches a search that tries every change" (sample: Sample, drawn_ceiling: u8) {
   routine = sample.routine()
-  ceiling = Amount(headroom % 40)
+  ceiling = Amount(drawn_ceiling % 40)
   var enough = List<Int>()
   for liters in 0..=routine.largest_change() {
     // In these small tanks, 400 cycles bring nitrate as near to its limit as a float can show.
@@ -77,7 +76,10 @@ test "the plan matches a search that tries every change" (sample: Sample, headro
   }
 }
 
-test "any routine at all has a plan" (routine: Routine, ceiling: Amount) {
+test "any routine gets the least change that holds, if one does" (
+  routine: Routine,
+  ceiling: Amount,
+) {
   match smallest_change(routine, ceiling) {
     :change(liters) => {
       expect is_enough(routine, Tank.today(routine), ceiling, liters)

@@ -20,9 +20,9 @@ expect peak_day(tied, 20) == 2
 expect peak_day(Routine { ..usual, production: 0, evaporation: 0 }, 40) == 1
 expect peak_day(Routine { ..usual, production: 0, change_every: Int.max_value() }, 40) == 7
 
-test "each remedy that's offered removes the obstacle" (sample: Sample, headroom: u8) {
+test "each remedy that's offered removes the obstacle" (sample: Sample, drawn_ceiling: u8) {
   routine = sample.routine()
-  ceiling = Amount(headroom % 20)
+  ceiling = Amount(drawn_ceiling % 20)
   :impossible(obstacle) = smallest_change(routine, ceiling) else return
   remedy = explain_obstacle(routine, ceiling, obstacle)[1]
 

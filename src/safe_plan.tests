@@ -1,9 +1,8 @@
 import ./forecast { tank_after }
 import ./plan { is_enough }
-import ./samples { Sample, usual }
+import ./samples { Sample, high, unstocked, usual }
 
 // A week can start at 30.2 mg/L, and it takes 22 L to get back there.
-const high = Routine { ..usual, nitrate: 80 }
 expect safe_plan(high, 40, 30) == :plan([30, 30, 30, 10], 22)
 expect safe_plan(high, 40, 100) == :plan([67], 22)
 expect safe_plan(high, 40, 21) == :impossible(:needs_larger_changes)
@@ -15,14 +14,16 @@ expect safe_plan(Routine { ..usual, nitrate: 30.200001 }, 40, 30) == :plan([1], 
 expect safe_plan(Routine { ..usual, nitrate: 41 }, 40, 30) == :plan([30], 22)
 expect safe_plan(Routine { ..usual, nitrate: 41.000001 }, 40, 30) == :plan([30, 4], 22)
 
+// Nothing is made and nothing evaporates, so only a change alters this tank.
+const still = Routine { ..unstocked, evaporation: 0 }
+
 // With nothing made, bad water only matters if the tank has to catch up.
-const unstocked = Routine { ..usual, production: 0, evaporation: 0, replacement: 50 }
-expect safe_plan(unstocked, 40, 30) == :plan([], 0)
-expect safe_plan(Routine { ..unstocked, nitrate: 45 }, 40, 30) == :impossible(:replacement_too_high)
+expect safe_plan(still, 40, 30) == :plan([], 0)
+expect safe_plan(Routine { ..still, nitrate: 45 }, 40, 30) == :impossible(:replacement_too_high)
 
 // With water that's right at the ceiling, only changing all of it ever gets there.
-expect safe_plan(Routine { ..unstocked, nitrate: 80 }, 50, 99) == :impossible(:too_many_changes)
-expect safe_plan(Routine { ..unstocked, nitrate: 80 }, 50, 100) == :plan([100], 0)
+expect safe_plan(Routine { ..still, nitrate: 80 }, 50, 99) == :impossible(:too_many_changes)
+expect safe_plan(Routine { ..still, nitrate: 80 }, 50, 100) == :plan([100], 0)
 
 // Daily changes of 20 L settle right at the allowance, so they hold it but never get down to it.
 const daily = Routine {
@@ -38,7 +39,7 @@ expect safe_plan(Routine { ..daily, nitrate: 42 }, 40, 20) == :impossible(:too_m
 
 test "a catch-up may have 60 changes, and no more" {
   // Sixty changes of 1 L leave 54.715664… of 100 mg/L.
-  routine = Routine { ..unstocked, nitrate: 100, replacement: 0 }
+  routine = Routine { ..still, nitrate: 100, replacement: 0 }
   expect safe_plan(routine, 54.715665, 1) == :plan(List.filled(60, Size(1)), 0)
   expect safe_plan(routine, 54.715664, 1) == :impossible(:too_many_changes)
 }
@@ -69,12 +70,17 @@ fn has_routine_after(routine: Routine, ceiling: Amount, safe: Size, catch_up: [S
   false
 }
 
-test "no catch-up that's drawn beats the plan" (sample: Sample, level: u8, size: u8, drawn: [u8]) {
+test "no catch-up that's drawn beats the plan" (
+  sample: Sample,
+  drawn_ceiling: u8,
+  size: u8,
+  drawn: [u8],
+) {
   base = sample.routine()
   if base.largest_change() == 0 { return }
 
   // Most of these tanks start too high.
-  ceiling = Amount(level % 30)
+  ceiling = Amount(drawn_ceiling % 30)
   routine = Routine { ..base, nitrate: base.nitrate * 5 }
   safe = Int(size) % routine.largest_change() + 1
   rival = drawn.first_items(60).map(less => Size(safe - Int(less) % (safe + 1)))

@@ -12,6 +12,11 @@ pub const usual = Routine {
   top_off_every: 7,
 }
 
+pub const high = Routine { ..usual, nitrate: 80 }
+
+// This tank makes no nitrate, and its replacement water has more than it does.
+pub const unstocked = Routine { ..usual, production: 0, replacement: 50 }
+
 type Small = Int where 0 <= it <= 12
 
 // Generates small tanks with round numbers, in which every outcome is common, and so are ties.

@@ -1,7 +1,7 @@
 import ./answer { find_answer }
 import ./plan { smallest_change }
 import ./routine { Count }
-import ./samples { Sample, interval_after, usual }
+import ./samples { Sample, high, interval_after, usual }
 
 test "any routine gets a verdict whose peaks agree with it" (routine: Routine, ceiling: Amount) {
   answer = find_answer(routine, ceiling, none)
@@ -19,10 +19,10 @@ test "any routine gets a verdict whose peaks agree with it" (routine: Routine, c
 
 test "a keeper never has to follow a remedy to learn that the water is bad" (
   sample: Sample,
-  headroom: u8,
+  drawn_ceiling: u8,
 ) {
   routine = sample.routine()
-  ceiling = Amount(headroom % 20)
+  ceiling = Amount(drawn_ceiling % 20)
   answer = find_answer(routine, ceiling, none)
   if answer is :plan(_, _) { return }
 
@@ -34,8 +34,6 @@ test "a keeper never has to follow a remedy to learn that the water is bad" (
     expect verdict(routine, ceiling, answer, none).contains("The replacement water")
   }
 }
-
-const high = Routine { ..usual, nitrate: 80 }
 
 test "a catch-up comes first, and each change is judged on the tank that it leaves" {
   expect verdict(high, 40, :plan([30, 30, 30, 10], 22), 25).lines() == [
@@ -64,10 +62,10 @@ test "with no plan, the keeper's own change is judged on today's tank" {
 
 test "a keeper who needs no changes stays under by doing just what the verdict says" (
   sample: Sample,
-  headroom: u8,
+  drawn_ceiling: u8,
 ) {
   routine = Routine { ..sample.routine(), production: 0 }
-  ceiling = Amount(headroom % 20)
+  ceiling = Amount(drawn_ceiling % 20)
   if smallest_change(routine, ceiling) is :change(0) {
     expect_to_stay_under(verdict(routine, ceiling, :plan([], 0), none), routine, [], ceiling)
   }
