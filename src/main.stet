@@ -5,7 +5,7 @@ must only panic explicitly
 import cli
 import ./answer { Answer, find_answer }
 import ./forecast { is_left_by, start_day, tank_after }
-import ./model { fits, has_plan, holds_forever, is_gentle }
+import ./model { fits, has_plan, holds_forever, is_safe }
 import ./options { Options, Question }
 import ./report
 import ./tables { RoutineTable, print_catch_up, print_forecast }
@@ -74,7 +74,7 @@ fn advise(question: Question) -> u8 {
 
   // No table shows a change that's larger than the safe one.
   claim before print_catch_up(_, catch_up, _) {
-    if question.safe is some(safe) { is_gentle(catch_up, safe) }
+    if question.safe is some(safe) { is_safe(catch_up, safe) }
   }
 
   claim before print_forecast(shown, _) {

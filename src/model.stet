@@ -215,7 +215,9 @@ pub spec fn left_by(routine: Routine, catch_up: [Size]) -> Ratio {
   after_change(routine, before_next_change(routine, catch_up[..catch_up.size - 1]), last)
 }
 
-pub spec fn is_gentle(catch_up: [Size], safe: Int) -> Bool {
+// Whether no change is larger than the keeper's limit. In this program, "safe" is always about that
+// limit, and staying under the ceiling is "holding" it.
+pub spec fn is_safe(catch_up: [Size], safe: Int) -> Bool {
   every liters in catch_up { liters <= safe }
 }
 
@@ -227,7 +229,7 @@ pub spec fn works(
   catch_up: [Size],
   liters: Int,
 ) -> Bool {
-  is_gentle(catch_up, safe)
+  is_safe(catch_up, safe)
     and 0 <= liters <= safe
     and holds_forever(routine, left_by(routine, catch_up), ceiling, liters)
 }

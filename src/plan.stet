@@ -1,9 +1,9 @@
 // Finds the smallest water change that holds the ceiling forever.
 //
-// A cycle is safe if it starts with no more nitrate than its allowance. A cycle that starts with
-// more also ends with more, so every cycle is safe if the first one is, and if one that starts
-// right at the allowance is changed back down to it. If that one isn't, nitrate gains at least as
-// much in each safe cycle as it does in that one, and so it gets past the allowance in the end.
+// A cycle holds the ceiling if it starts with no more nitrate than its allowance. A cycle that
+// starts with more also ends with more, so every cycle holds if the first one does, and if one that
+// starts right at the allowance is changed back down to it. If that one isn't, nitrate gains at
+// least as much in each cycle that holds as in that one, so it gets past the allowance in the end.
 part proofs/plan
 
 import big { Integer }
@@ -71,12 +71,12 @@ pub fn smallest_change(routine: Routine, ceiling: Amount) -> Plan {
   proof decides_one_cycle(routine, tankful(routine, routine.replacement), ceiling)
 
   if routine.nitrate > ceiling { return :impossible(:starts_above) }
-  if not is_safe_start(routine, Tank.today(routine), ceiling) {
+  if not holds_one_cycle(routine, Tank.today(routine), ceiling) {
     return :impossible(:first_change_too_late)
   }
 
   if routine.production == 0 { return :change(0) }
-  if not is_safe_start(routine, Tank(routine.volume, routine.replacement), ceiling) {
+  if not holds_one_cycle(routine, Tank(routine.volume, routine.replacement), ceiling) {
     proof bad_water_never_keeps_up(routine, ceiling)
     return :impossible(:replacement_too_high)
   }
@@ -137,7 +137,7 @@ pub fn is_enough(routine: Routine, start: Tank, ceiling: Amount, liters: Size) -
   // Both sides are multiplied by the volume, to keep them whole.
   removed = excess(routine, ceiling).mul_int(liters * million)
   made = made_in(routine, routine.change_every).mul_int(routine.volume.units)
-  is_safe_start(routine, start, ceiling) and removed.compare(made) >= 0
+  holds_one_cycle(routine, start, ceiling) and removed.compare(made) >= 0
 }
 
 // The evidence never contradicts the advice: a change holds just when neither the first cycle nor
@@ -161,7 +161,7 @@ pub proof fn long_run_peak_agrees(
 }
 
 // Returns true if a cycle that starts with this tank's nitrate stays at or below the ceiling.
-pub fn is_safe_start(routine: Routine, start: Tank, ceiling: Amount) -> Bool {
+pub fn holds_one_cycle(routine: Routine, start: Tank, ceiling: Amount) -> Bool {
   claim result == has_room(routine, start.amount(), ceiling)
 
   not start.nitrate.exceeds(Fraction.whole(allowance(routine, ceiling)))

@@ -7,7 +7,7 @@ import ./cycle {
 }
 import ./figures { every_so_many, figure_below, level, plain, reaches_figure }
 import ./model { Ratio, figure, has_plan, is_peak, last_digit, tankful }
-import ./plan { Obstacle, decides_one_cycle, is_safe_start, overshoots_from }
+import ./plan { Obstacle, decides_one_cycle, holds_one_cycle, overshoots_from }
 import ./routine { Amount, Count, Routine }
 import ./safe_plan {
   Shortfall, daily_changes_do_as_well, longest_interval, max_catch_up_changes, safe_plan,
@@ -121,7 +121,7 @@ fn lasts_a_cycle(routine: Routine, start: Amount, ceiling: Amount) -> Bool {
   claim result == not overshoots_from(routine, tankful(routine, start), ceiling)
 
   proof decides_one_cycle(routine, tankful(routine, start), ceiling)
-  is_safe_start(routine, Tank(routine.volume, start), ceiling)
+  holds_one_cycle(routine, Tank(routine.volume, start), ceiling)
 }
 
 // Shortfalls

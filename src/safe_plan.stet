@@ -8,11 +8,11 @@ part proofs/safe_plan
 import ./cycle { last_scheduled_top_off, least_room, no_day_is_tighter, room_on }
 import ./model {
   Ratio, Schedule, a_day_later, after_change, before_next_change, fits, has_plan, holds_forever,
-  is_gentle, left_by, tankful, produced, today, with_interval, works,
+  is_safe, left_by, tankful, produced, today, with_interval, works,
 }
 import ./plan {
   decides_every_change, decides_one_cycle, decides_the_future, has_room, keeps_up, overshoots_from,
-  is_safe_start, liters_to_get_down, liters_to_keep_up,
+  holds_one_cycle, liters_to_get_down, liters_to_keep_up,
 }
 import ./routine { Amount, Count, Routine }
 import ./tank { Tank }
@@ -70,13 +70,13 @@ pub fn safe_plan(routine: Routine, ceiling: Amount, safe: Count) -> SafePlan {
   proof decides_every_change(routine, tankful(routine, routine.replacement), ceiling)
   proof decides_one_cycle(routine, tankful(routine, routine.replacement), ceiling)
 
-  is_caught_up = is_safe_start(routine, Tank.today(routine), ceiling)
+  is_caught_up = holds_one_cycle(routine, Tank.today(routine), ceiling)
   if is_caught_up and routine.production == 0 {
     proof is_a_plan(routine, ceiling, safe, Schedule { catch_up: [], liters: 0 })
     return :plan([], 0)
   }
 
-  if not is_safe_start(routine, Tank(routine.volume, routine.replacement), ceiling) {
+  if not holds_one_cycle(routine, Tank(routine.volume, routine.replacement), ceiling) {
     proof bad_water_never_helps(routine, ceiling, safe)
     return :impossible(:replacement_too_high)
   }
@@ -139,7 +139,7 @@ fn shortest_catch_up(routine: Routine, ceiling: Amount, safe: Count) -> List<Siz
 
   claim if result is none { takes_more_than(routine, ceiling, safe, 60) }
   claim if result is some(catch_up) {
-    is_gentle(catch_up, safe)
+    is_safe(catch_up, safe)
       and has_room(routine, left_by(routine, catch_up), ceiling)
       and catch_up.size <= 60
       and every day in 0..catch_up.size - 1 { catch_up[day] == safe }
@@ -147,7 +147,7 @@ fn shortest_catch_up(routine: Routine, ceiling: Amount, safe: Count) -> List<Siz
 
   claim every rival: List<Size> {
     if result is some(catch_up)
-        and is_gentle(rival, safe)
+        and is_safe(rival, safe)
         and has_room(routine, left_by(routine, rival), ceiling) {
       is_no_better(rival, catch_up)
     }

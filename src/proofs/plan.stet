@@ -12,7 +12,7 @@ spec fn exact_excess(routine: Routine, ceiling: Amount) -> Int {
     - routine.replacement.units * routine.volume.units
 }
 
-spec fn starts_safely(
+spec fn starts_within_allowance(
   routine: Routine,
   initial: Ratio,
   ceiling: Amount,
@@ -27,25 +27,26 @@ spec fn starts_safely(
 pub proof fn decides_the_future(routine: Routine, initial: Ratio, ceiling: Amount, liters: Int) {
   require initial.top >= 0, initial.bottom > 0, fits(routine, liters)
   claim holds_forever(routine, initial, ceiling, liters)
-    == (starts_safely(routine, initial, ceiling, liters, 0) and keeps_up(routine, ceiling, liters))
+    == (starts_within_allowance(routine, initial, ceiling, liters, 0)
+      and keeps_up(routine, ceiling, liters))
 
   if holds_forever(routine, initial, ceiling, liters) {
-    holding_starts_safely(routine, initial, ceiling, liters, 0)
+    holding_needs_allowance(routine, initial, ceiling, liters, 0)
     if not keeps_up(routine, ceiling, liters) {
       // By this cycle, nitrate would have crept past the allowance.
       late = least_room(routine, ceiling) * routine.volume.units + 1
       creeps_up(routine, initial, ceiling, liters, late)
-      holding_starts_safely(routine, initial, ceiling, liters, late)
+      holding_needs_allowance(routine, initial, ceiling, liters, late)
     }
-  } else if starts_safely(routine, initial, ceiling, liters, 0)
+  } else if starts_within_allowance(routine, initial, ceiling, liters, 0)
       and keeps_up(routine, ceiling, liters) {
     prove every when: When {
       if when.cycle >= 0 and 0 <= when.day <= routine.change_every {
         not is_over(routine, initial, ceiling, liters, when.cycle, when.day)
       }
     } by {
-      stays_safe(routine, initial, ceiling, liters, when.cycle)
-      safe_start_holds(routine, initial, ceiling, liters, when.cycle, when.day)
+      stays_within_allowance(routine, initial, ceiling, liters, when.cycle)
+      allowance_is_enough(routine, initial, ceiling, liters, when.cycle, when.day)
     }
   }
 }
@@ -55,7 +56,7 @@ pub proof fn decides_every_change(routine: Routine, initial: Ratio, ceiling: Amo
   claim every liters: Int {
     if fits(routine, liters) {
       holds_forever(routine, initial, ceiling, liters)
-        == (starts_safely(routine, initial, ceiling, liters, 0)
+        == (starts_within_allowance(routine, initial, ceiling, liters, 0)
           and keeps_up(routine, ceiling, liters))
     }
   } by {
@@ -131,7 +132,7 @@ proof fn change_makes_room(
   }
 }
 
-proof fn safe_start_holds(
+proof fn allowance_is_enough(
   routine: Routine,
   initial: Ratio,
   ceiling: Amount,
@@ -140,13 +141,13 @@ proof fn safe_start_holds(
   day: Int,
 ) {
   require initial.bottom > 0, 0 <= day <= routine.change_every
-  require starts_safely(routine, initial, ceiling, liters, cycle)
+  require starts_within_allowance(routine, initial, ceiling, liters, cycle)
   claim not is_over(routine, initial, ceiling, liters, cycle, day)
 
   no_day_is_tighter(routine, ceiling, day)
 }
 
-proof fn holding_starts_safely(
+proof fn holding_needs_allowance(
   routine: Routine,
   initial: Ratio,
   ceiling: Amount,
@@ -154,7 +155,7 @@ proof fn holding_starts_safely(
   cycle: Int,
 ) {
   require holds_forever(routine, initial, ceiling, liters), cycle >= 0
-  claim starts_safely(routine, initial, ceiling, liters, cycle)
+  claim starts_within_allowance(routine, initial, ceiling, liters, cycle)
 
   scheduled = When { cycle, day: last_scheduled_top_off(routine) }
   last = When { cycle, day: routine.change_every }
@@ -162,13 +163,22 @@ proof fn holding_starts_safely(
   prove not is_over(routine, initial, ceiling, liters, last.cycle, last.day)
 }
 
-proof fn stays_safe(routine: Routine, initial: Ratio, ceiling: Amount, liters: Int, cycle: Int) {
+proof fn stays_within_allowance(
+  routine: Routine,
+  initial: Ratio,
+  ceiling: Amount,
+  liters: Int,
+  cycle: Int,
+) {
   require initial.bottom > 0, fits(routine, liters), cycle >= 0
-  require starts_safely(routine, initial, ceiling, liters, 0), keeps_up(routine, ceiling, liters)
-  claim starts_safely(routine, initial, ceiling, liters, cycle)
+  require starts_within_allowance(routine, initial, ceiling, liters, 0),
+    keeps_up(routine, ceiling, liters)
+  claim starts_within_allowance(routine, initial, ceiling, liters, cycle)
   decreases cycle
 
-  if cycle > 0 { stays_safe(routine, initial, ceiling, liters, cycle - 1) }
+  if cycle > 0 {
+    stays_within_allowance(routine, initial, ceiling, liters, cycle - 1)
+  }
 }
 
 // While a change that falls short holds the ceiling, each cycle gains at least 1 / volume.
@@ -181,7 +191,7 @@ proof fn creeps_up(routine: Routine, initial: Ratio, ceiling: Amount, liters: In
 
   if cycle > 0 {
     creeps_up(routine, initial, ceiling, liters, cycle - 1)
-    holding_starts_safely(routine, initial, ceiling, liters, cycle - 1)
+    holding_needs_allowance(routine, initial, ceiling, liters, cycle - 1)
     change_falls_short(
       start: nitrate_at_start(routine, initial, liters, cycle - 1),
       unit: scale(routine, initial, cycle - 1),

@@ -12,7 +12,7 @@ spec fn after_safe_changes(routine: Routine, safe: Int, count: Int) -> Ratio {
 // Whether every safe catch-up of up to `count` changes leaves the tank above its allowance.
 spec fn takes_more_than(routine: Routine, ceiling: Amount, safe: Int, count: Int) -> Bool {
   every rival: List<Size> {
-    if rival.size <= count and is_gentle(rival, safe) {
+    if rival.size <= count and is_safe(rival, safe) {
       not has_room(routine, left_by(routine, rival), ceiling)
     }
   }
@@ -28,12 +28,12 @@ spec fn needs_catch_up(routine: Routine, ceiling: Amount) -> Bool {
 proof fn decides_plan(routine: Routine, ceiling: Amount, safe: Int, catch_up: [Size], liters: Int) {
   require fits(routine, safe)
   claim works(routine, ceiling, safe, catch_up, liters)
-    == (is_gentle(catch_up, safe)
+    == (is_safe(catch_up, safe)
       and 0 <= liters <= safe
       and has_room(routine, left_by(routine, catch_up), ceiling)
       and keeps_up(routine, ceiling, liters))
 
-  if is_gentle(catch_up, safe) and 0 <= liters <= safe {
+  if is_safe(catch_up, safe) and 0 <= liters <= safe {
     stays_above(routine, safe, catch_up, 0)
     decides_the_future(routine, left_by(routine, catch_up), ceiling, liters)
   }
@@ -43,7 +43,7 @@ proof fn decides_every_plan(routine: Routine, ceiling: Amount, safe: Int) {
   require fits(routine, safe)
   claim every plan: Schedule {
     works(routine, ceiling, safe, plan.catch_up, plan.liters)
-      == (is_gentle(plan.catch_up, safe)
+      == (is_safe(plan.catch_up, safe)
         and 0 <= plan.liters <= safe
         and has_room(routine, left_by(routine, plan.catch_up), ceiling)
         and keeps_up(routine, ceiling, plan.liters))
@@ -53,7 +53,7 @@ proof fn decides_every_plan(routine: Routine, ceiling: Amount, safe: Int) {
 }
 
 proof fn is_a_plan(routine: Routine, ceiling: Amount, safe: Int, plan: Schedule) {
-  require fits(routine, safe), plan.catch_up.size <= 60, is_gentle(plan.catch_up, safe)
+  require fits(routine, safe), plan.catch_up.size <= 60, is_safe(plan.catch_up, safe)
   require has_room(routine, left_by(routine, plan.catch_up), ceiling)
   require 0 <= plan.liters <= safe, keeps_up(routine, ceiling, plan.liters)
   claim works(routine, ceiling, safe, plan.catch_up, plan.liters)
@@ -64,7 +64,7 @@ proof fn is_a_plan(routine: Routine, ceiling: Amount, safe: Int, plan: Schedule)
 
 // No catch-up leaves less than both today's tank and a tank of replacement water hold.
 proof fn stays_above(routine: Routine, safe: Int, catch_up: [Size], floor: Int) {
-  require fits(routine, safe), is_gentle(catch_up, safe)
+  require fits(routine, safe), is_safe(catch_up, safe)
   require floor <= today(routine).top, floor <= tankful(routine, routine.replacement).top
   claim before_next_change(routine, catch_up).top
     >= floor * before_next_change(routine, catch_up).bottom
@@ -87,7 +87,7 @@ proof fn mix_stays_above(routine: Routine, before: Ratio, liters: Int, floor: In
 
 // No safe catch-up leaves less for the next change than the safe change every day does.
 proof fn safe_changes_leave_least(routine: Routine, ceiling: Amount, safe: Int, done: [Size]) {
-  require fits(routine, safe), is_gentle(done, safe), needs_catch_up(routine, ceiling)
+  require fits(routine, safe), is_safe(done, safe), needs_catch_up(routine, ceiling)
 
   spec least = after_safe_changes(routine, safe, done.size)
   claim least.bottom == before_next_change(routine, done).bottom
@@ -129,7 +129,7 @@ proof fn safe_changes_do_as_well(routine: Routine, ceiling: Amount, safe: Int, c
   require fits(routine, safe), needs_catch_up(routine, ceiling), count >= 0
   claim every rival: List<Size> {
     if rival.size == count + 1
-        and is_gentle(rival, safe)
+        and is_safe(rival, safe)
         and has_room(routine, left_by(routine, rival), ceiling) {
       has_room(
         routine,
@@ -157,7 +157,7 @@ proof fn bad_water_never_helps(routine: Routine, ceiling: Amount, safe: Int) {
     not works(routine, ceiling, safe, plan.catch_up, plan.liters)
   } by {
     decides_plan(routine, ceiling, safe, plan.catch_up, plan.liters)
-    if routine.production == 0 and is_gentle(plan.catch_up, safe) {
+    if routine.production == 0 and is_safe(plan.catch_up, safe) {
       stays_above(routine, safe, plan.catch_up, least_room(routine, ceiling) + 1)
     }
   }
