@@ -12,7 +12,7 @@ import ./routine { Amount, Count, Routine, million }
 import ./tank { Tank }
 
 // The most nitrate that a cycle can start with, and be at or below the ceiling on this day.
-pub spec fn room_on(routine: Routine, ceiling: Amount, day: Int) -> Int {
+pub spec fn allowance_on(routine: Routine, ceiling: Amount, day: Int) -> Int {
   ceiling.units * water_on(routine, day) - produced(routine, day)
 }
 
@@ -20,10 +20,10 @@ pub spec fn last_scheduled_top_off(routine: Routine) -> Int {
   routine.change_every - routine.change_every % routine.top_off_every
 }
 
-pub spec fn least_room(routine: Routine, ceiling: Amount) -> Int {
+pub spec fn least_allowance(routine: Routine, ceiling: Amount) -> Int {
   min(
-    room_on(routine, ceiling, last_scheduled_top_off(routine)),
-    room_on(routine, ceiling, routine.change_every),
+    allowance_on(routine, ceiling, last_scheduled_top_off(routine)),
+    allowance_on(routine, ceiling, routine.change_every),
   )
 }
 
@@ -69,7 +69,7 @@ pub fn full_tank_at(routine: Routine, concentration: Amount) -> Integer {
 // Returns the most nitrate that a cycle can start with, and stay at or below the ceiling. It's
 // negative if even a cycle that starts with none goes over.
 pub fn allowance(routine: Routine, ceiling: Amount) -> Integer {
-  claim result.value() == least_room(routine, ceiling)
+  claim result.value() == least_allowance(routine, ceiling)
 
   (scheduled, last) = peak_evenings(routine)
   first = product(ceiling.units, scheduled.water).sub(scheduled.made)

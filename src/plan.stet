@@ -8,8 +8,8 @@ part proofs/plan
 
 import big { Integer }
 import ./cycle {
-  allowance, full_tank_at, last_scheduled_top_off, least_room, made_in, no_day_is_tighter, room_on,
-  peak_decides, steady_start,
+  allowance, full_tank_at, last_scheduled_top_off, least_allowance, made_in, no_day_is_tighter,
+  allowance_on, peak_decides, steady_start,
 }
 import ./fraction { Fraction }
 import ./model {
@@ -37,8 +37,8 @@ pub spec fn overshoots_from(routine: Routine, start: Ratio, ceiling: Amount) -> 
 }
 
 // Whether this much nitrate is within a cycle's allowance.
-pub spec fn has_room(routine: Routine, start: Ratio, ceiling: Amount) -> Bool {
-  start.top <= least_room(routine, ceiling) * start.bottom
+pub spec fn is_within_allowance(routine: Routine, start: Ratio, ceiling: Amount) -> Bool {
+  start.top <= least_allowance(routine, ceiling) * start.bottom
 }
 
 pub spec fn Obstacle.is_true_of(self, routine: Routine, ceiling: Amount) -> Bool {
@@ -88,7 +88,8 @@ pub fn smallest_change(routine: Routine, ceiling: Amount) -> Plan {
 // A change removes its share of the excess, and has to remove all that the cycle made.
 pub fn liters_to_keep_up(routine: Routine, ceiling: Amount) -> Size {
   proved require routine.production > 0
-  proved require routine.replacement.units * routine.volume.units <= least_room(routine, ceiling)
+  proved require routine.replacement.units * routine.volume.units
+    <= least_allowance(routine, ceiling)
   claim result >= 1 and (result - 1) * million < routine.volume.units
   claim every liters: Int { keeps_up(routine, ceiling, liters) == (liters >= result) }
 
@@ -97,17 +98,19 @@ pub fn liters_to_keep_up(routine: Routine, ceiling: Amount) -> Size {
 
 // Returns the smallest change that takes this full tank down to its allowance.
 pub fn liters_to_get_down(routine: Routine, tank: Tank, ceiling: Amount) -> Size {
-  proved require not has_room(routine, tank.amount(), ceiling)
-  proved require routine.replacement.units * routine.volume.units <= least_room(routine, ceiling)
+  proved require not is_within_allowance(routine, tank.amount(), ceiling)
+  proved require routine.replacement.units * routine.volume.units
+    <= least_allowance(routine, ceiling)
   claim result >= 1
   claim every liters: Int {
-    has_room(routine, after_change(routine, tank.amount(), liters), ceiling) == (liters >= result)
+    is_within_allowance(routine, after_change(routine, tank.amount(), liters), ceiling)
+      == (liters >= result)
   }
 
   // These have the same denominator, so it cancels out.
   unwanted = tank.nitrate.plus(allowance(routine, ceiling).neg())
   removable = tank.nitrate.plus(full_tank_at(routine, routine.replacement).neg())
-  proof change_makes_room(routine, tank.amount(), ceiling, unwanted.top(), removable.top())
+  proof change_gets_down(routine, tank.amount(), ceiling, unwanted.top(), removable.top())
   liters_to_remove(routine, unwanted.numerator, removable.numerator)
 }
 
@@ -140,8 +143,11 @@ pub fn is_enough(routine: Routine, start: Tank, ceiling: Amount, liters: Size) -
   holds_one_cycle(routine, start, ceiling) and removed.compare(made) >= 0
 }
 
-// The evidence never contradicts the advice: a change holds just when neither the first cycle nor
-// the long-run peak is over the ceiling.
+// The quoted peaks never contradict the advice: a change holds just when neither the first cycle
+// nor the long-run peak is over the ceiling.
+//
+// Keep this, though nothing calls it. It isn't a step in another proof, but a rule that README.md
+// says is proved, and `stet prove` checks it by itself.
 pub proof fn long_run_peak_agrees(
   routine: Routine,
   initial: Ratio,
@@ -157,12 +163,12 @@ pub proof fn long_run_peak_agrees(
 
   decides_the_future(routine, initial, ceiling, liters)
   decides_one_cycle(routine, initial, ceiling)
-  peak_needs_room(routine, ceiling, steady_start(routine, initial, liters), peak)
+  allowance_decides_peak(routine, ceiling, steady_start(routine, initial, liters), peak)
 }
 
 // Returns true if a cycle that starts with this tank's nitrate stays at or below the ceiling.
 pub fn holds_one_cycle(routine: Routine, start: Tank, ceiling: Amount) -> Bool {
-  claim result == has_room(routine, start.amount(), ceiling)
+  claim result == is_within_allowance(routine, start.amount(), ceiling)
 
   not start.nitrate.exceeds(Fraction.whole(allowance(routine, ceiling)))
 }

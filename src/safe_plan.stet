@@ -5,14 +5,14 @@
 // leaves less of what's above that, so nothing gets there sooner than the safe change every day.
 part proofs/safe_plan
 
-import ./cycle { last_scheduled_top_off, least_room, no_day_is_tighter, room_on }
+import ./cycle { last_scheduled_top_off, least_allowance, no_day_is_tighter, allowance_on }
 import ./model {
   Ratio, Schedule, a_day_later, after_change, before_next_change, fits, has_plan, holds_forever,
   is_safe, left_by, tankful, produced, today, with_interval, works,
 }
 import ./plan {
-  decides_every_change, decides_one_cycle, decides_the_future, has_room, keeps_up, overshoots_from,
-  holds_one_cycle, liters_to_get_down, liters_to_keep_up,
+  decides_every_change, decides_one_cycle, decides_the_future, is_within_allowance, keeps_up,
+  overshoots_from, holds_one_cycle, liters_to_get_down, liters_to_keep_up,
 }
 import ./routine { Amount, Count, Routine }
 import ./tank { Tank }
@@ -140,7 +140,7 @@ fn shortest_catch_up(routine: Routine, ceiling: Amount, safe: Count) -> List<Siz
   claim if result is none { takes_more_than(routine, ceiling, safe, 60) }
   claim if result is some(catch_up) {
     is_safe(catch_up, safe)
-      and has_room(routine, left_by(routine, catch_up), ceiling)
+      and is_within_allowance(routine, left_by(routine, catch_up), ceiling)
       and catch_up.size <= 60
       and every day in 0..catch_up.size - 1 { catch_up[day] == safe }
   }
@@ -148,7 +148,7 @@ fn shortest_catch_up(routine: Routine, ceiling: Amount, safe: Count) -> List<Siz
   claim every rival: List<Size> {
     if result is some(catch_up)
         and is_safe(rival, safe)
-        and has_room(routine, left_by(routine, rival), ceiling) {
+        and is_within_allowance(routine, left_by(routine, rival), ceiling) {
       is_no_better(rival, catch_up)
     }
   }
@@ -171,7 +171,7 @@ fn shortest_catch_up(routine: Routine, ceiling: Amount, safe: Count) -> List<Siz
     changes.push(safe)
     tank.change_water(safe, routine.replacement)
     prove tank.amount() == changed
-    proof waiting_makes_no_room(routine, ceiling, changed)
+    proof waiting_never_gets_down(routine, ceiling, changed)
 
     // Tomorrow's top-off puts back all that evaporates, so only the nitrate is followed.
     tank.produce(routine.production)

@@ -1,9 +1,9 @@
 part of cycle
 
-// Every day of a cycle has at least as much room as one of its two peak evenings.
+// No day of a cycle has a smaller allowance than both of its peak evenings.
 pub proof fn no_day_is_tighter(routine: Routine, ceiling: Amount, day: Int) {
   require 0 <= day <= routine.change_every
-  claim room_on(routine, ceiling, day) >= least_room(routine, ceiling)
+  claim allowance_on(routine, ceiling, day) >= least_allowance(routine, ceiling)
 
   days = routine.change_every
   interval = routine.top_off_every

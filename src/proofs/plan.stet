@@ -7,7 +7,7 @@ pub spec fn keeps_up(routine: Routine, ceiling: Amount, liters: Int) -> Bool {
 }
 
 spec fn exact_excess(routine: Routine, ceiling: Amount) -> Int {
-  least_room(routine, ceiling)
+  least_allowance(routine, ceiling)
     + produced(routine, routine.change_every)
     - routine.replacement.units * routine.volume.units
 }
@@ -20,7 +20,7 @@ spec fn starts_within_allowance(
   cycle: Int,
 ) -> Bool {
   nitrate_at_start(routine, initial, liters, cycle)
-    <= least_room(routine, ceiling) * scale(routine, initial, cycle)
+    <= least_allowance(routine, ceiling) * scale(routine, initial, cycle)
 }
 
 // Two comparisons decide the tank's whole future.
@@ -34,7 +34,7 @@ pub proof fn decides_the_future(routine: Routine, initial: Ratio, ceiling: Amoun
     holding_needs_allowance(routine, initial, ceiling, liters, 0)
     if not keeps_up(routine, ceiling, liters) {
       // By this cycle, nitrate would have crept past the allowance.
-      late = least_room(routine, ceiling) * routine.volume.units + 1
+      late = least_allowance(routine, ceiling) * routine.volume.units + 1
       creeps_up(routine, initial, ceiling, liters, late)
       holding_needs_allowance(routine, initial, ceiling, liters, late)
     }
@@ -66,15 +66,15 @@ pub proof fn decides_every_change(routine: Routine, initial: Ratio, ceiling: Amo
 
 pub proof fn decides_one_cycle(routine: Routine, start: Ratio, ceiling: Amount) {
   require start.bottom > 0
-  claim overshoots_from(routine, start, ceiling)
-    == (start.top > least_room(routine, ceiling) * start.bottom)
+  claim overshoots_from(routine, start, ceiling) == not is_within_allowance(routine, start, ceiling)
   claim if start.top > tankful(routine, ceiling).top * start.bottom {
     overshoots_from(routine, start, ceiling)
   }
 
   // If any day is over the ceiling, so is one of the two peak evenings.
   prove every day in 0..=routine.change_every {
-    room_on(routine, ceiling, day) >= least_room(routine, ceiling)
+    allowance_on(routine, ceiling, day) * start.bottom
+      >= least_allowance(routine, ceiling) * start.bottom
   } by {
     no_day_is_tighter(routine, ceiling, day)
   }
@@ -84,50 +84,49 @@ pub proof fn decides_one_cycle(routine: Routine, start: Ratio, ceiling: Amount) 
 // prover can find this by itself, but only in a long search.
 proof fn bad_water_never_keeps_up(routine: Routine, ceiling: Amount) {
   require routine.production > 0
-  require not has_room(routine, tankful(routine, routine.replacement), ceiling)
+  require not is_within_allowance(routine, tankful(routine, routine.replacement), ceiling)
   claim every liters: Int {
     not (fits(routine, liters) and keeps_up(routine, ceiling, liters))
   }
 }
 
-proof fn peak_needs_room(routine: Routine, ceiling: Amount, start: Ratio, peak: Ratio) {
+proof fn allowance_decides_peak(routine: Routine, ceiling: Amount, start: Ratio, peak: Ratio) {
   require start.bottom > 0, peak.bottom > 0, is_peak(routine, start, peak)
-  claim (peak.top > ceiling.units * peak.bottom)
-    == (start.top > least_room(routine, ceiling) * start.bottom)
+  claim (peak.top > ceiling.units * peak.bottom) == not is_within_allowance(routine, start, ceiling)
 
   limit = Ratio { top: ceiling.units, bottom: 1 }
   peak_decides(routine, start, peak, limit)
   prove every day in 1..=routine.change_every {
     level_from(routine, start, day).is_higher(limit)
-        == (start.top > room_on(routine, ceiling, day) * start.bottom)
-      and room_on(routine, ceiling, day) * start.bottom
-        >= least_room(routine, ceiling) * start.bottom
+        == (start.top > allowance_on(routine, ceiling, day) * start.bottom)
+      and allowance_on(routine, ceiling, day) * start.bottom
+        >= least_allowance(routine, ceiling) * start.bottom
   } by {
     no_day_is_tighter(routine, ceiling, day)
   }
 }
 
-proof fn rounds_to_least(made: Int, excess: Int, volume: Int, needed: Int) {
-  require 0 < made <= excess, volume > 0
-  require 0 <= needed * (excess * 1_000_000) - made * volume < excess * 1_000_000
+proof fn rounds_to_least(unwanted: Int, removable: Int, volume: Int, needed: Int) {
+  require 0 < unwanted <= removable, volume > 0
+  require 0 <= needed * (removable * 1_000_000) - unwanted * volume < removable * 1_000_000
   claim needed >= 1 and (needed - 1) * 1_000_000 < volume
   claim every liters: Int {
-    (excess * (liters * 1_000_000) >= made * volume) == (liters >= needed)
+    (removable * (liters * 1_000_000) >= unwanted * volume) == (liters >= needed)
   }
 }
 
 // A change gets the tank down to its allowance if it removes what's above that.
-proof fn change_makes_room(
+proof fn change_gets_down(
   routine: Routine,
   before: Ratio,
   ceiling: Amount,
   unwanted: Int,
   removable: Int,
 ) {
-  require unwanted == before.top - least_room(routine, ceiling) * before.bottom
+  require unwanted == before.top - least_allowance(routine, ceiling) * before.bottom
   require removable == before.top - tankful(routine, routine.replacement).top * before.bottom
   claim every liters: Int {
-    has_room(routine, after_change(routine, before, liters), ceiling)
+    is_within_allowance(routine, after_change(routine, before, liters), ceiling)
       == (removable * (liters * 1_000_000) >= unwanted * routine.volume.units)
   }
 }
@@ -195,7 +194,7 @@ proof fn creeps_up(routine: Routine, initial: Ratio, ceiling: Amount, liters: In
     change_falls_short(
       start: nitrate_at_start(routine, initial, liters, cycle - 1),
       unit: scale(routine, initial, cycle - 1),
-      limit: least_room(routine, ceiling),
+      limit: least_allowance(routine, ceiling),
       made: produced(routine, routine.change_every),
       volume: routine.volume.units,
       changed: liters * 1_000_000,

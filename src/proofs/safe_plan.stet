@@ -13,15 +13,15 @@ spec fn after_safe_changes(routine: Routine, safe: Int, count: Int) -> Ratio {
 spec fn takes_more_than(routine: Routine, ceiling: Amount, safe: Int, count: Int) -> Bool {
   every rival: List<Size> {
     if rival.size <= count and is_safe(rival, safe) {
-      not has_room(routine, left_by(routine, rival), ceiling)
+      not is_within_allowance(routine, left_by(routine, rival), ceiling)
     }
   }
 }
 
 // Whether the tank is above its allowance, with replacement water that can bring it down.
 spec fn needs_catch_up(routine: Routine, ceiling: Amount) -> Bool {
-  not has_room(routine, today(routine), ceiling)
-    and has_room(routine, tankful(routine, routine.replacement), ceiling)
+  not is_within_allowance(routine, today(routine), ceiling)
+    and is_within_allowance(routine, tankful(routine, routine.replacement), ceiling)
 }
 
 // A plan works just when its catch-up gets down to the allowance, and its routine keeps up.
@@ -30,7 +30,7 @@ proof fn decides_plan(routine: Routine, ceiling: Amount, safe: Int, catch_up: [S
   claim works(routine, ceiling, safe, catch_up, liters)
     == (is_safe(catch_up, safe)
       and 0 <= liters <= safe
-      and has_room(routine, left_by(routine, catch_up), ceiling)
+      and is_within_allowance(routine, left_by(routine, catch_up), ceiling)
       and keeps_up(routine, ceiling, liters))
 
   if is_safe(catch_up, safe) and 0 <= liters <= safe {
@@ -45,7 +45,7 @@ proof fn decides_every_plan(routine: Routine, ceiling: Amount, safe: Int) {
     works(routine, ceiling, safe, plan.catch_up, plan.liters)
       == (is_safe(plan.catch_up, safe)
         and 0 <= plan.liters <= safe
-        and has_room(routine, left_by(routine, plan.catch_up), ceiling)
+        and is_within_allowance(routine, left_by(routine, plan.catch_up), ceiling)
         and keeps_up(routine, ceiling, plan.liters))
   } by {
     decides_plan(routine, ceiling, safe, plan.catch_up, plan.liters)
@@ -54,7 +54,7 @@ proof fn decides_every_plan(routine: Routine, ceiling: Amount, safe: Int) {
 
 proof fn is_a_plan(routine: Routine, ceiling: Amount, safe: Int, plan: Schedule) {
   require fits(routine, safe), plan.catch_up.size <= 60, is_safe(plan.catch_up, safe)
-  require has_room(routine, left_by(routine, plan.catch_up), ceiling)
+  require is_within_allowance(routine, left_by(routine, plan.catch_up), ceiling)
   require 0 <= plan.liters <= safe, keeps_up(routine, ceiling, plan.liters)
   claim works(routine, ceiling, safe, plan.catch_up, plan.liters)
     and has_plan(routine, ceiling, safe)
@@ -130,8 +130,8 @@ proof fn safe_changes_do_as_well(routine: Routine, ceiling: Amount, safe: Int, c
   claim every rival: List<Size> {
     if rival.size == count + 1
         and is_safe(rival, safe)
-        and has_room(routine, left_by(routine, rival), ceiling) {
-      has_room(
+        and is_within_allowance(routine, left_by(routine, rival), ceiling) {
+      is_within_allowance(
         routine,
         after_change(routine, after_safe_changes(routine, safe, count), rival[count]),
         ceiling,
@@ -151,21 +151,22 @@ proof fn safe_changes_do_as_well(routine: Routine, ceiling: Amount, safe: Int, c
 
 // A tank and replacement water that are both above the allowance never get down to it.
 proof fn bad_water_never_helps(routine: Routine, ceiling: Amount, safe: Int) {
-  require fits(routine, safe), not has_room(routine, tankful(routine, routine.replacement), ceiling)
-  require routine.production > 0 or not has_room(routine, today(routine), ceiling)
+  require fits(routine, safe),
+    not is_within_allowance(routine, tankful(routine, routine.replacement), ceiling)
+  require routine.production > 0 or not is_within_allowance(routine, today(routine), ceiling)
   claim every plan: Schedule {
     not works(routine, ceiling, safe, plan.catch_up, plan.liters)
   } by {
     decides_plan(routine, ceiling, safe, plan.catch_up, plan.liters)
     if routine.production == 0 and is_safe(plan.catch_up, safe) {
-      stays_above(routine, safe, plan.catch_up, least_room(routine, ceiling) + 1)
+      stays_above(routine, safe, plan.catch_up, least_allowance(routine, ceiling) + 1)
     }
   }
 }
 
-proof fn waiting_makes_no_room(routine: Routine, ceiling: Amount, amount: Ratio) {
-  require amount.bottom > 0, not has_room(routine, amount, ceiling)
-  claim not has_room(routine, a_day_later(routine, amount), ceiling)
+proof fn waiting_never_gets_down(routine: Routine, ceiling: Amount, amount: Ratio) {
+  require amount.bottom > 0, not is_within_allowance(routine, amount, ceiling)
+  claim not is_within_allowance(routine, a_day_later(routine, amount), ceiling)
 }
 
 // If one interval has a plan, so do the shorter ones. If it has none, nor do the longer ones.
@@ -211,7 +212,7 @@ proof fn shorter_has_plan(long: Routine, short: Routine, ceiling: Amount, safe: 
   require fits(long, safe), is_shortened(long, short)
   claim if has_plan(long, ceiling, safe) { has_plan(short, ceiling, safe) }
 
-  shorter_has_more_room(long, short, ceiling)
+  shorter_allows_more(long, short, ceiling)
   prove every plan: Schedule {
     if plan.catch_up.size <= 60 and works(long, ceiling, safe, plan.catch_up, plan.liters) {
       has_plan(short, ceiling, safe)
@@ -224,13 +225,13 @@ proof fn shorter_has_plan(long: Routine, short: Routine, ceiling: Amount, safe: 
   }
 }
 
-proof fn shorter_has_more_room(long: Routine, short: Routine, ceiling: Amount) {
+proof fn shorter_allows_more(long: Routine, short: Routine, ceiling: Amount) {
   require is_shortened(long, short)
-  claim least_room(short, ceiling) >= least_room(long, ceiling)
+  claim least_allowance(short, ceiling) >= least_allowance(long, ceiling)
 
   // Cutting a cycle short changes none of the days that are left.
   prove every day in 0..=short.change_every {
-    room_on(short, ceiling, day) == room_on(long, ceiling, day)
+    allowance_on(short, ceiling, day) == allowance_on(long, ceiling, day)
   }
 
   // So the short cycle's two peak evenings are both days of the long one.
@@ -240,13 +241,13 @@ proof fn shorter_has_more_room(long: Routine, short: Routine, ceiling: Amount) {
 
 proof fn shorter_keeps_up(long: Routine, short: Routine, ceiling: Amount, liters: Int) {
   require is_shortened(long, short), fits(long, liters), keeps_up(long, ceiling, liters)
-  require least_room(short, ceiling) >= least_room(long, ceiling)
+  require least_allowance(short, ceiling) >= least_allowance(long, ceiling)
   claim keeps_up(short, ceiling, liters)
 
   fresh = tankful(long, long.replacement).top
   less_to_remove(
-    room: least_room(long, ceiling) - fresh,
-    more_room: least_room(short, ceiling) - fresh,
+    margin: least_allowance(long, ceiling) - fresh,
+    wider_margin: least_allowance(short, ceiling) - fresh,
     made: produced(long, long.change_every),
     less_made: produced(short, short.change_every),
     changed: liters * 1_000_000,
@@ -254,17 +255,18 @@ proof fn shorter_keeps_up(long: Routine, short: Routine, ceiling: Amount, liters
   )
 }
 
+// A margin is how far an allowance is above a tank of replacement water.
 proof fn less_to_remove(
-  room: Int,
-  more_room: Int,
+  margin: Int,
+  wider_margin: Int,
   made: Int,
   less_made: Int,
   changed: Int,
   volume: Int,
 ) {
-  require room <= more_room, less_made <= made, 0 <= changed <= volume
-  require (room + made) * changed >= made * volume
-  claim (more_room + less_made) * changed >= less_made * volume
+  require margin <= wider_margin, less_made <= made, 0 <= changed <= volume
+  require (margin + made) * changed >= made * volume
+  claim (wider_margin + less_made) * changed >= less_made * volume
 }
 
 proof fn catch_up_ignores_interval(long: Routine, short: Routine, catch_up: [Size]) {
