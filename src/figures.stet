@@ -95,6 +95,7 @@ fn decimal_text(steps: Integer, step: Positive) -> Text {
   proved require steps.value() >= 0 and step is 1 | 10 | 100 | 1000 | 10_000
   claim reads_as(result, steps.value() * step, step)
 
+  // A step of 1 needs all six places, and each zero after that 1 takes one place away.
   decimals = 7 - "{step}".size
   prove decimals == places(step)
   digits = steps.decimal().pad_start(decimals + 1, '0')

@@ -44,7 +44,7 @@ spec fn has_nitrate_of(
 }
 
 // Whether the tank is the model's on this evening, counting from 1 through all the cycles.
-pub spec fn is_evening_number(
+pub spec fn is_model_evening(
   tank: Tank,
   routine: Routine,
   initial: Ratio,
@@ -57,7 +57,7 @@ pub spec fn is_evening_number(
 }
 
 // Whether there's a changed tank just if this day ends a cycle, and it's the model's next start.
-pub spec fn is_change_number(
+pub spec fn is_model_change(
   changed: Tank?,
   routine: Routine,
   initial: Ratio,
@@ -72,7 +72,7 @@ pub spec fn is_change_number(
 
 // Whether this is the model's cycle, counting from 1. What it leaves is the tank that the daily
 // table has after that day's change.
-pub spec fn is_cycle_number(
+pub spec fn is_model_cycle(
   found: Cycle,
   routine: Routine,
   initial: Ratio,
@@ -80,7 +80,7 @@ pub spec fn is_cycle_number(
   number: Int,
 ) -> Bool {
   is_peak(routine, start_of(routine, initial, liters, number - 1), found.peak.ratio())
-    and is_change_number(found.changed, routine, initial, liters, number * routine.change_every)
+    and is_model_change(found.changed, routine, initial, liters, number * routine.change_every)
 }
 
 // Whether this is the model's day of the catch-up: its evening, and what its change leaves.
@@ -164,7 +164,7 @@ pub fn Forecast.next_cycle(edit self) -> Cycle {
   // No cycle is skipped or repeated.
   claim @routine == old @routine and @start == old @start and @liters == old @liters
   claim @cycles_done == done + 1 and @days_done == 0
-  claim is_cycle_number(result, @routine, @start.amount(), @liters, done + 1)
+  claim is_model_cycle(result, @routine, @start.amount(), @liters, done + 1)
 
   // The peak never hides a day that's over the ceiling, or warns of one that isn't there.
   claim every ceiling: Amount {

@@ -1,4 +1,4 @@
-// Writes the summary of the routine, and the tables.
+// Writes the summary of the routine, and the tables' headings and rows.
 part proofs/report
 
 import ./figures { every_so_many, plain }
@@ -28,27 +28,25 @@ pub fn summary(routine: Routine, ceiling: Amount, safe: Count?) -> Text {
     """
 }
 
-pub fn table_heading(liters: Size) -> Text {
+// A row for each day, in the routine's table or the catch-up's
+
+pub fn days_heading(liters: Size) -> Text {
   claim liters == 0 or result.starts_with("Forecast with {liters} L changes,")
   claim liters > 0 or result.starts_with("Forecast with no water changes,")
 
   """
     {title(liters)}, at the end of each day:
-    {column_names()}
+    {day_column_names()}
     """
 }
 
-fn title(liters: Size) -> Text {
-  if liters == 0 { "Forecast with no water changes" } else { "Forecast with {liters} L changes" }
+pub fn catch_up_heading() -> Text { "Catch-up, from today:\n{day_column_names()}" }
+
+fn day_column_names() -> Text {
+  "{day_columns("Day", "Water L", "Nitrate mg", "mg/L")}       Then"
 }
 
-pub fn catch_up_heading() -> Text { "Catch-up, from today:\n{column_names()}" }
-
-fn column_names() -> Text {
-  "{columns("Day", "Water L", "Nitrate mg", "mg/L")}       Then"
-}
-
-pub fn table_row(number: Int, day: Day, liters: Size, ceiling: Amount) -> Text {
+pub fn day_row(number: Int, day: Day, liters: Size, ceiling: Amount) -> Text {
   // The row begins with the evening's figures, and they're marked just when it's over the ceiling.
   claim result.starts_with(readings(number, day.evening, ceiling))
   claim appears_at(result, " OVER", readings(number, day.evening, ceiling).size)
@@ -60,10 +58,10 @@ pub fn table_row(number: Int, day: Day, liters: Size, ceiling: Amount) -> Text {
   }
 
   is_over = day.evening.concentration().is_above(ceiling.units)
-  marked_row(readings(number, day.evening, ceiling), is_over, jobs(day, liters, ceiling))
+  marked_day_row(readings(number, day.evening, ceiling), is_over, jobs(day, liters, ceiling))
 }
 
-fn marked_row(numbers: Str, is_over: Bool, done: Str) -> Text {
+fn marked_day_row(numbers: Str, is_over: Bool, done: Str) -> Text {
   proved require ends_in_word(numbers)
   claim result.starts_with(numbers) and appears_at(result, " OVER", numbers.size) == is_over
   claim if ends_in_word(done) { result.ends_with(done) }
@@ -82,7 +80,7 @@ fn readings(number: Int, evening: Tank, ceiling: Amount) -> Text {
     figures.level(evening.concentration(), ceiling).bytes,
   ]
 
-  columns(
+  day_columns(
     "{number}",
     figures.liters(evening.water),
     figures.milligrams(evening.nitrate),
@@ -90,13 +88,13 @@ fn readings(number: Int, evening: Tank, ceiling: Amount) -> Text {
   )
 }
 
-fn columns(day: Str, water: Str, nitrate: Str, level: Str) -> Text {
+fn day_columns(day: Str, water: Str, nitrate: Str, level: Str) -> Text {
   // However wide a figure is, it never runs into the next one.
   claim if is_word(day) and is_word(water) and is_word(nitrate) and is_word(level) {
     result.word_list() == [day.bytes, water.bytes, nitrate.bytes, level.bytes]
       and ends_in_word(result)
   } by {
-    columns_stay_apart(day, water, nitrate, level, result)
+    day_columns_stay_apart(day, water, nitrate, level, result)
   }
 
   "{day.pad_start(5)} {water.pad_start(9)} {nitrate.pad_start(11)} {level.pad_start(8)}"
@@ -126,6 +124,8 @@ fn jobs(day: Day, liters: Size, ceiling: Amount) -> Text {
   warning = if left.is_above(ceiling.units) { " OVER" } else { "" }
   "{done.join(", ")} -> {figures.level(left, ceiling)}{warning}"
 }
+
+// A row for each cycle
 
 pub fn cycles_heading(liters: Size) -> Text {
   claim liters == 0 or result.starts_with("Forecast with {liters} L changes,")
@@ -180,4 +180,10 @@ fn cycle_columns(
   left_mark = if is_left_over { " OVER" } else { "" }
   counts = "{number.pad_start(5)} {day.pad_start(5)}"
   "{counts} {peak.pad_start(8)} {peak_mark} {left.pad_start(8)}{left_mark}"
+}
+
+// Used by both
+
+fn title(liters: Size) -> Text {
+  if liters == 0 { "Forecast with no water changes" } else { "Forecast with {liters} L changes" }
 }

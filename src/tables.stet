@@ -1,7 +1,7 @@
 // Prints the three tables: the catch-up, and the routine by day or by cycle. This module picks each
 // row's tank, and src/report.stet lays the row out.
 import ./forecast {
-  Forecast, catch_up_day, is_catch_up_day, is_change_number, is_cycle_number, is_evening_number,
+  Forecast, catch_up_day, is_catch_up_day, is_model_change, is_model_cycle, is_model_evening,
   is_left_by,
 }
 import ./report
@@ -23,26 +23,25 @@ pub fn print_catch_up(routine: Routine, catch_up: [Size], ceiling: Amount) {
   require catch_up.all(liters => liters <= routine.largest_change())
 
   // The table has a row for each change, in order, with the model's tank.
-  claim before report.table_row(number, day, liters, its_ceiling) {
-    number == report.table_row.calls.size
+  claim before report.day_row(number, day, liters, its_ceiling) {
+    number == report.day_row.calls.size
       and is_catch_up_day(day, routine, catch_up, number)
       and liters == catch_up[number]
       and its_ceiling == ceiling
   }
 
-  claim report.table_row.calls.size == catch_up.size
-  claim after report.table_row(_, _, _, _) returned row { Console.print(row) called }
+  claim report.day_row.calls.size == catch_up.size
+  claim after report.day_row(_, _, _, _) returned row { Console.print(row) called }
 
   if catch_up.is_empty() { return }
 
   Console.print(report.catch_up_heading())
   var tank = Tank.today(routine)
   for number, liters in catch_up {
-    invariant is_left_by(tank, routine, catch_up[..number])
-      and report.table_row.calls.size == number
+    invariant is_left_by(tank, routine, catch_up[..number]) and report.day_row.calls.size == number
 
     day = catch_up_day(edit tank, routine, number, liters)
-    Console.print(report.table_row(number, day, liters, ceiling))
+    Console.print(report.day_row(number, day, liters, ceiling))
   }
 
   Console.print("")
@@ -60,30 +59,30 @@ pub fn print_forecast(shown: RoutineTable, by_cycle: Bool) {
 
 fn print_days(shown: RoutineTable) {
   // The table has a row for each of the model's days, in order, under the right heading.
-  claim before report.table_heading(liters) { liters == shown.liters }
-  claim before report.table_row(number, day, liters, ceiling) {
-    row = report.table_row.calls.size + 1
+  claim before report.days_heading(liters) { liters == shown.liters }
+  claim before report.day_row(number, day, liters, ceiling) {
+    row = report.day_row.calls.size + 1
     number == shown.days_before + row
-      and is_evening_number(day.evening, shown.routine, shown.start.amount(), liters, row)
-      and is_change_number(day.changed, shown.routine, shown.start.amount(), liters, row)
+      and is_model_evening(day.evening, shown.routine, shown.start.amount(), liters, row)
+      and is_model_change(day.changed, shown.routine, shown.start.amount(), liters, row)
       and liters == shown.liters
       and ceiling == shown.ceiling
   }
 
-  claim report.table_row.calls.size == shown.cycles * shown.routine.change_every
-  claim after report.table_row(_, _, _, _) returned row { Console.print(row) called }
+  claim report.day_row.calls.size == shown.cycles * shown.routine.change_every
+  claim after report.day_row(_, _, _, _) returned row { Console.print(row) called }
 
   RoutineTable { routine, start, days_before, liters, cycles, ceiling } = shown
-  Console.print(report.table_heading(liters))
+  Console.print(report.days_heading(liters))
   var forecast = Forecast(routine, start, liters), number: Int = days_before
   while forecast.cycles_done < cycles {
     invariant number
       == days_before + forecast.cycles_done * routine.change_every + forecast.days_done
-    invariant number == days_before + report.table_row.calls.size
+    invariant number == days_before + report.day_row.calls.size
     invariant number <= days_before + cycles * routine.change_every
 
     number += 1
-    Console.print(report.table_row(number, forecast.next_day(), liters, ceiling))
+    Console.print(report.day_row(number, forecast.next_day(), liters, ceiling))
   }
 }
 
@@ -93,7 +92,7 @@ fn print_cycles(shown: RoutineTable) {
   claim before report.cycle_row(number, day, cycle, ceiling) {
     number == report.cycle_row.calls.size + 1
       and day == shown.days_before + number * shown.routine.change_every
-      and is_cycle_number(cycle, shown.routine, shown.start.amount(), shown.liters, number)
+      and is_model_cycle(cycle, shown.routine, shown.start.amount(), shown.liters, number)
       and ceiling == shown.ceiling
   }
 

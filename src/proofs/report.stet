@@ -11,7 +11,7 @@ spec fn marked(figure: [u8], is_over: Bool) -> [[u8]] {
   if is_over { [figure, "OVER".bytes] } else { [figure] }
 }
 
-proof fn columns_stay_apart(day: [u8], water: [u8], nitrate: [u8], level: [u8], row: [u8]) {
+proof fn day_columns_stay_apart(day: [u8], water: [u8], nitrate: [u8], level: [u8], row: [u8]) {
   require is_word(day), is_word(water), is_word(nitrate), is_word(level)
   require row
     == day.pad_start(5, ' ')
