@@ -66,8 +66,7 @@ fn marked_day_row(numbers: Str, is_over: Bool, done: Str) -> Text {
   claim result.starts_with(numbers) and appears_at(result, " OVER", numbers.size) == is_over
   claim if ends_in_word(done) { result.ends_with(done) }
 
-  warning = if is_over { "OVER" } else { "    " }
-  row = "{numbers} {warning}  {done}"
+  row = "{numbers}{over_column(is_over)}  {done}"
   row.trim_end()
 }
 
@@ -121,8 +120,8 @@ fn jobs(day: Day, liters: Size, ceiling: Amount) -> Text {
 
   if done.is_empty() { return "" }
 
-  warning = if left.is_above(ceiling.units) { " OVER" } else { "" }
-  "{done.join(", ")} -> {figures.level(left, ceiling)}{warning}"
+  mark = over_mark(left.is_above(ceiling.units))
+  "{done.join(", ")} -> {figures.level(left, ceiling)}{mark}"
 }
 
 // A row for each cycle
@@ -176,14 +175,24 @@ fn cycle_columns(
     cycle_columns_stay_apart(number, day, peak, is_peak_over, left, is_left_over, result)
   }
 
-  peak_mark = if is_peak_over { "OVER" } else { "    " }
-  left_mark = if is_left_over { " OVER" } else { "" }
+  peak_mark = over_column(is_peak_over)
+  left_mark = over_mark(is_left_over)
   counts = "{number.pad_start(5)} {day.pad_start(5)}"
-  "{counts} {peak.pad_start(8)} {peak_mark} {left.pad_start(8)}{left_mark}"
+  "{counts} {peak.pad_start(8)}{peak_mark} {left.pad_start(8)}{left_mark}"
 }
 
 // Used by both
 
 fn title(liters: Size) -> Text {
   if liters == 0 { "Forecast with no water changes" } else { "Forecast with {liters} L changes" }
+}
+
+// Returns what follows a concentration at the end of a row.
+fn over_mark(is_over: Bool) -> Str {
+  if is_over { " OVER" } else { "" }
+}
+
+// In the middle of a row, blanks stand in for a missing mark, so that the columns line up.
+fn over_column(is_over: Bool) -> Str {
+  if is_over { over_mark(is_over) } else { "     " }
 }
