@@ -1,13 +1,15 @@
 # nitrate
 
-Forecasts aquarium nitrate under a repeating water change routine, and finds the smallest whole-liter change that keeps it at or below your ceiling for good. If no change can, it says why. Given the largest change that's safe for your fish, it also plans a catch-up for a tank that's too high.
+Nitrate is a waste product that builds up in an aquarium, and keepers lower it by replacing some of the water on a schedule. This command forecasts your tank's nitrate under such a routine, and finds the smallest whole-liter change that keeps it at or below your ceiling for good. If no change can, it says why. If you give it the largest change that's safe for your fish, it also plans a catch-up for a tank that's too high.
 
-Build it with `stet release -o out/nitrate`, and run:
+## Running it
+Say that a 100 L tank reads 20 mg/L, and you want to keep it at or below 40. It makes 100 mg of nitrate and loses 1 L of water a day. You top it off every 3 days, and make a change every 7 with water that has 5 mg/L. These commands build the program and forecast one cycle, which is the time from one change to the next:
 
+    stet release -o out/nitrate
     out/nitrate --volume 100 --nitrate 20 --production 100 --evaporation 1 \
       --replacement 5 --every 7 --ceiling 40 --top-off-every 3 --cycles 1
 
-It prints:
+The program prints:
 
     Tank:     100 L at 20 mg/L, with a ceiling of 40 mg/L
     Each day: 100 mg of nitrate is made, and 1 L evaporates
@@ -68,6 +70,8 @@ A change that "goes over at first" settles below the ceiling, so there's a day a
 
 `Day` is the day of that cycle's change, numbered as in the daily table. `Peak` is the highest that nitrate has been in the cycle before that change, which may be before an earlier top-off. `After` is what the day's top-off and change leave, or the full tank's concentration if there are no water changes. The summary, any catch-up's daily table, the verdict and the exit code are the same as without the switch.
 
+Exact fractions grow with each change, so a very long forecast slows down. A century of weekly changes prints in under a second, and a century of daily ones in about seven. With `--by-cycle` it's a little quicker, and a cycle's length makes almost no difference.
+
 ## Catching up
 With `--safe-change`, a plan is a catch-up of at most 60 changes, and then a routine that holds the ceiling for good. No change in either is larger than the safe one. For a tank that reads 80 mg/L:
 
@@ -91,53 +95,40 @@ And the verdict is:
       22 L holds the ceiling. In the long run, each cycle peaks at 39.59 mg/L.
       21 L goes over. In the long run, each cycle peaks at 41.22 mg/L.
 
-The first change is today, on the full tank. Each later one ends the next day, after a top-off, whatever `--top-off-every` says. There are as few as possible, and none if today's tank needs none. All but the last are the safe change, and the last is the smallest that works. The routine starts from exactly what that leaves, and counts its changes and top-offs from that day.
+The first change is today, on the full tank. Each later one ends the next day, after a top-off, whatever `--top-off-every` says. There are as few as possible, and none if today's tank needs none. All but the last are the safe change, and the last is the smallest that works. The routine starts from exactly what that leaves, and counts its changes and top-offs from that day. During the catch-up the tank may go over the ceiling, even if it's under today.
 
 If there's no plan, the program says why, and names the longest shorter `--every` that would give one, if any would. It also says if topping off every day would give one. Without `--safe-change`, it suggests the option when no change can do it but a plan could.
 
-## What's proved and what's tested
-All arithmetic is exact. The rules below are proved for every tank that the program accepts, with or without `--by-cycle`. They're about the model in src/model.stet, which assumes that production and evaporation are the same each day, and that you keep to the schedule above.
+## What's proved
+These promises are proved for every tank that the program accepts, in exact arithmetic. They're about the model in src/model.stet, which assumes that production and evaporation are the same each day, and that you keep to the schedule above.
 
-The advice:
-- Evaporation and top-offs leave the amount of nitrate as it was.
-- Without `--safe-change`, the recommended change fits in the tank, and holds the ceiling on every day of every cycle, forever.
-- Every smaller change, including one liter less, goes over the ceiling on some day.
-- You're told that no change can do it only when no whole-liter change holds the ceiling. The reason that's picked is true.
-- If the tank starts above the ceiling or goes over before the first change, a line about the replacement water is added just when that's to blame too, as NOTES.md defines it.
-- The verdict opens with that answer, or with the catch-up and then the answer.
-- Options that pass their checks get a table and a verdict, both about your tank and your ceiling. The exit code is then 0 just when there's a change or a plan to recommend, even if your own `--change` goes over.
+- **The advice works.** The recommended change fits in the tank, and holds the ceiling on every day of every cycle, forever. If there's a catch-up, that's so once it ends.
+- **It's the least that works.** With any smaller change, even one liter less, nitrate goes over on some day.
+- **"No" means no.** You're told that no change can do it, or that there's no plan, only when that's so, and the reason that's picked is true.
+- **A plan keeps to your safe change.** Its catch-up has at most 60 changes, and no safe one works with fewer, or with as many and a smaller last one.
+- **Evaporation and top-offs never remove nitrate.** The same amount sits in less or more water.
 
-Plans with `--safe-change`:
-- No change in the plan exceeds the safe change. The catch-up has at most 60 changes, and all but its last are the safe change.
-- After the catch-up, the routine holds the ceiling forever, and no smaller routine change does. During the catch-up the tank may go over, even if it's under today.
-- No safe catch-up, with changes of any sizes, works with fewer changes, or with as many and a smaller last one.
-- You're told that there's no plan only when there's none. The reason that's picked is true.
-- If a shorter `--every` would give a plan, the longest one is found. Whether some `--safe-change` would give a plan is decided correctly too.
-- If there's no plan, daily top-offs are offered just when they would give one.
+The evidence that comes with the advice is proved too:
 
-The tables:
-- The routine's table starts from the tank that the catch-up leaves, or else today's. It follows your `--change`, or else the recommended change, or else the largest that's allowed.
-- A daily table skips no day. Each row's day, water, nitrate and concentration are right, rounded as NOTES.md says.
-- With `--by-cycle`, no cycle is skipped, and each row's `Cycle` and `Day` are right. `Peak` is the highest of the cycle's days, and `After` is what the daily table's tank is left with on that day.
-- The end of a day, a `Peak`, an `After` or what a change leaves is marked `OVER` just when it's above the ceiling. Rounding never moves a concentration across the ceiling.
+- The tables follow the same tank as the advice, skip no day or cycle, and have the right figures, rounded as NOTES.md says. `OVER` marks just those that are above the ceiling, and rounding never moves one across it. In the `Then` column, only the `OVER` after a change is proved.
+- "Holds the ceiling", "goes over", "goes over at first" and "rises without limit" are true whenever they're said.
+- Each peak in the verdict is the one that the tank reaches or approaches, rounded up. A change goes over just when its first cycle or its long run does, which is `long_run_peak_agrees` in src/plan.stet.
+- The program decides correctly whether `--safe-change`, a shorter interval or daily top-offs would give a plan, and whether the replacement water is also to blame.
+- Options that pass their checks get a table and a verdict. The exit code is then 0 just when there's something to recommend, even if your own `--change` goes over.
+- The program's own code can't stop with an internal error, short of printing 2^63 rows. That doesn't cover the libraries, or running out of memory.
 
-The peaks in the verdict:
-- "Holds the ceiling" or "goes over" is right for each change that's judged, starting from the same tank as the routine's table.
-- "Goes over at first" is said just when a change goes over and its exact long-run peak is below the ceiling. There's then a day after which it's never over again.
-- The long-run peak is the number that the cycles' peaks approach, rounded up. "Rises without limit" is said only when that's so.
-- A change goes over just when the first cycle or the long run is above the ceiling.
-- The peak quoted for the first cycle, or for a tank of replacement water, is that cycle's highest concentration. The first cycle's comes with the first day whose figure is that high.
+## What's only tested
+The proofs start once the options have been read, and stop at each row or sentence. So these are only tested:
 
-It's also proved that the program's own code can't stop with an internal error, short of printing 2^63 rows. That doesn't cover the libraries, or running out of memory.
-
-The proofs start once the options have been read, and stop at each row or sentence. These are only tested:
-- Reading the command line, and the messages for a bad option.
-- The liters and the concentration in a daily table's `Then` column, and its `OVER` after a top-off with no change.
-- The summary, the columns' names and widths, and the options that the verdict repeats, such as the ceiling and the days between changes.
-- The words that give a reason or blame the water, the remedy, and the lines that name a shorter interval, suggest `--safe-change` or say to keep topping off.
-- The rest of the wording, which changes besides your `--change` are judged under the advice, and how the lines are put together and printed.
+- How the command line is read, and the messages for a bad option.
+- The summary, the rest of the `Then` column, and the tables' layout.
+- The remedies, the reminder to top off, and which changes besides your own are judged.
+- Most of the verdict's wording, including the intervals and the ceiling that it names, and how its lines are put together.
 - That `--by-cycle` leaves everything but the routine's table the same, word for word.
 
-The tests run the whole command on drawn options, and compare its exit code and every byte of its output with a plain version in src/reference.tests, which walks through each day in exact arithmetic. They draw small tanks with round numbers, tanks of any size, and ceilings within a millionth of where the advice changes, with and without `--safe-change` and `--by-cycle`. Their cycles are at most 13 days long, and test/run.sh tries longer ones, and a catch-up of 60 changes in the largest tank. Another test compares the output with `--by-cycle` and without it, and others compare the forecast and the advice with a simulation in floats. Some take the words as a keeper would: they top off only as the summary or the verdict says, or run the command again with daily top-offs.
+Besides worked examples, the tests run the command on drawn tanks of every size, and compare every byte of its output with a separate, plain version in src/reference.tests. Those cycles are at most 13 days long, so test/run.sh tries longer ones, and the largest tank.
 
-Exact fractions grow with each change, so a very long forecast slows down. A century of weekly changes prints in under a second, and a century of daily ones in about seven. With `--by-cycle` it's a little quicker, and a cycle's length makes almost no difference.
+## Working on the code
+Check a change with `stet prove --thorough`, and then `stet test --thorough --scripts`. NOTES.md has the rules that it must keep.
+
+Start reading at src/main.stet. It gets a question from options.stet and an answer from answer.stet, which asks plan.stet or safe_plan.stet. Then tables.stet prints the rows that report.stet lays out, and verdict.stet and reasons.stet word the verdict. The longer proofs are in src/proofs/, and the tests of the whole command are in src/end_to_end/.
